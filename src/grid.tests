@@ -1,0 +1,57 @@
+fn feeders_error(rows: Str) -> Text {
+  _ = read_feeders("feeder,load_mw,essential\n{rows}") catch e { return e.message }
+  "no error"
+}
+
+fn bands_error(rows: Str) -> Text {
+  _ = read_bands("stage,min_percent,max_percent\n{rows}") catch e { return e.message }
+  "no error"
+}
+
+test "reads feeders as a spreadsheet exports them" {
+  feeders = read_feeders(
+    "\u{feff}Essential, Feeder,Load_MW,Area\r\nYES, Hospital ,2.5,N\r\nno,\"Mill  Road, #2\",0,S\r\n"
+  )
+
+  expect feeders == Map.of_pairs([
+    ("Hospital", Feeder { load: 2.5, is_essential: true }),
+    ("Mill Road, #2", Feeder { load: 0, is_essential: false }),
+  ])
+}
+
+test "refuses a feeder that's unclear, or that a table couldn't name" {
+  expect feeders_error("A,1,") == "line 2: essential must be yes or no"
+  expect feeders_error("A B,1,no\nA  B,2,yes") == "line 3: A B is listed twice"
+  expect feeders_error(" ,1,no") == "line 2: the feeder has no name"
+  expect feeders_error("#1,1,no") == "line 2: a name can't start with #, as comments do"
+  expect feeders_error("A\u{1b}[2J,1,no") == "line 2: the name has a control character"
+  expect feeders_error("A,{each("", "-1", "1.0001", "lots", "10000000.001")},no")
+    == "line 2: load_mw must be a number from 0 to 10,000,000, with at most 3 decimals"
+}
+
+test "refuses a feeder file that doesn't say which feeders are essential" {
+  expect read_feeders("feeder,load_mw\nA,1\n") fails BadInput { .. }
+}
+
+test "reads bands in stage order" {
+  expect read_bands("stage,min_percent,max_percent\n1,4.5,5.25\n2,0,100\n")
+    == [Band { low: 4.5, high: 5.25 }, Band { low: 0, high: 100 }]
+}
+
+test "refuses bands that are out of order or out of range" {
+  expect bands_error("") == "there are no stages"
+  expect bands_error("1,1,2\n3,1,2") == "line 3: expected stage 2"
+  expect bands_error("1,2,1") == "line 2: min_percent is above max_percent"
+  expect bands_error(each("1,-1,2", "1,1,100.01", "1,1.001,2", "1,,2"))
+    == "line 2: a percentage must be from 0 to 100, with at most 2 decimals"
+}
+
+fn grid_of(rows: Str) -> Grid {
+  Grid.new(read_feeders("feeder,load_mw,essential\n{rows}"), [])
+}
+
+test "system load counts every feeder, and has to be in range" {
+  expect grid_of("A,1.5,yes\nB,2,no").system_load == 3.5
+  expect grid_of("A,10000000,no").system_load == 10_000_000
+  expect grid_of(each("", "A,0,no", "A,10000000,no\nB,0.001,no")) fails BadInput { .. }
+}
