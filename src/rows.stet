@@ -1,0 +1,66 @@
+// The rows of a block table, and how each is written as a line of text:
+//
+//     Mill Road  B1  1  20.000
+//     Hospital   -   -  70.000
+import unicode
+import ./grid { Load }
+
+pub type Stage = Int where it >= 1
+pub data Place { block: Text, stage: Stage }
+
+// A feeder with no place is never dropped.
+pub data Row { feeder: Text, place: Place?, load: Load }
+
+pub type Unreadable = too_few_columns | bad_load | bad_stage | half_placed
+
+pub type Line = row(Row) | remark | unreadable(Unreadable)  // A remark is a comment or a blank.
+
+const no_place = "-"
+
+// Only a whole line can be a comment, since feeders often have names such as "Mill Road #2".
+pub fn read_line(line: Str) -> Line {
+  if line.is_blank() or line.trim_start().starts_with("#") { return :remark }
+  :row(read_row(line) catch reason { return :unreadable(reason) })
+}
+
+// Columns are counted from the right, so that a feeder's name can have spaces in it.
+fn read_row(line: Str) -> Row {
+  words = line.words().list()
+  if words.size < 4 { fail Unreadable.too_few_columns }
+  name_size = words.size - 3
+  load = grid.read_load(words[name_size + 2]) else fail Unreadable.bad_load
+  place = read_place(words[name_size], words[name_size + 1])
+  Row { feeder: words[..name_size].join(" "), place, load }
+}
+
+fn read_place(block: Str, stage_text: Str) -> Place? {
+  if block == no_place and stage_text == no_place { return none }
+  if block == no_place or stage_text == no_place { fail Unreadable.half_placed }
+  number = stage_text.parse_digits(10) else fail Unreadable.bad_stage
+  stage = Stage.of(number) else fail Unreadable.bad_stage
+  Place { block, stage }
+}
+
+pub fn Unreadable.message(self) -> Text {
+  match self {
+    :too_few_columns => "expected a feeder, a block, a stage and a load"
+    :bad_load => "the last column is the load in MW, and {grid.load_format()}"
+    :bad_stage => "the column before the load is the stage, and must be - or a whole number from 1"
+    :half_placed => "give both a block and a stage, or - for both"
+  }
+}
+
+pub fn Row.cells(self) -> List<Text> {
+  match @place {
+    some(place) => [@feeder, place.block, "{place.stage}", "{@load}"]
+    none => [@feeder, no_place, no_place, "{@load}"]
+  }
+}
+
+// Returns a heading, which is a comment, and then a line for each row, in columns.
+pub fn write_lines(rows: [Row]) -> List<Text> {
+  heading: List<Text> = ["# feeder", "block", "stage", "load MW"]
+  text =
+    unicode.format_table([heading] + rows.map(row => row.cells()), [:left, :left, :right, :right])
+  text.lines().map(line => Text(line))
+}
