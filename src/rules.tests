@@ -36,3 +36,22 @@ test "an essential feeder can't be in a block" {
   expect faults_with("Hospital - -", "Hospital B1 1")
     .has(Fault { row: 2, problem: :essential("Hospital") })
 }
+
+test "each line after a skipped stage is at fault" {
+  expect numbering_faults(rows_of("A X 4 1\nB Y 1 1\nC Z 3 1\nD - - 1"))
+    == [Fault { row: 0, problem: :after_gap(2) }, Fault { row: 2, problem: :after_gap(2) }]
+
+  expect numbering_faults(rows_of("A X {each(2, Int.max_value())} 1"))
+    == [Fault { row: 0, problem: :after_gap(1) }]
+}
+
+test "stages can be listed in any order, and can have several blocks" {
+  expect faults_with(
+    good_table,
+    "Quay C 2 10\nMill Road A 1 20\nDepot B 2 4\nHospital - - 60\nFarm - - 6",
+  ).is_empty()
+}
+
+test "a block can't be in two stages" {
+  expect faults_with("B2", "B1") == [Fault { row: 1, problem: :split_block("B1", 1) }]
+}
