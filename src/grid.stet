@@ -10,6 +10,8 @@ pub type Percent = Decimal(2)
 pub type Load = Megawatts where 0 <= it <= 10_000_000
 pub type Share = Percent where 0 <= it <= 100
 
+const whole: Percent = 100
+
 pub data Feeder { load: Load, is_essential: Bool }
 
 // The share of system load that a stage has to shed. Both ends are inside the band.
@@ -36,6 +38,16 @@ pub fn Grid.new(take feeders: Map<Text, Feeder>, take bands: List<Band>) -> Grid
   system_load = Load.of(Megawatts.units(total))
     else fail BadInput { message: "the loads add up to over {max_megawatts.with_commas()} MW" }
   Grid { feeders, bands, system_load }
+}
+
+// The least load that's inside the band. Rounding up keeps a comparison with it exact.
+pub fn Grid.least_load(self, band: Band) -> Megawatts {
+  Megawatts.units((@system_load.units * band.low.units).ceil_div(whole.units))
+}
+
+// The most load that's inside the band. Rounding down keeps a comparison with it exact.
+pub fn Grid.most_load(self, band: Band) -> Megawatts {
+  Megawatts.units(@system_load.units * band.high.units / whole.units)
 }
 
 data FeederRecord { feeder: Text, load_mw: Text, essential: Text }

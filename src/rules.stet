@@ -1,6 +1,6 @@
 // The rules that a table has to pass. Each has a spec function, which states it, and a function
 // that finds where it's broken, which is proved to find nothing exactly when the rule holds.
-import ./grid { Grid, Load }
+import ./grid { Band, Grid, Load, Megawatts }
 import ./rows { Row, Stage }
 
 pub type Problem =
@@ -11,6 +11,9 @@ pub type Problem =
   | essential(feeder: Text)
   | after_gap(skipped: Stage)
   | split_block(block: Text, first_stage: Stage)
+  | no_band(stage: Stage)
+  | under_band(stage: Stage, shed: Megawatts, least: Megawatts)
+  | over_band(stage: Stage, shed: Megawatts, most: Megawatts)
 
 // `row` is the index of the row at fault, or none if the fault is in what the table leaves out.
 pub data Fault { row: Size?, problem: Problem }
@@ -21,6 +24,8 @@ pub spec fn is_acceptable(grid: Grid, rows: [Row]) -> Bool {
     and spares_essential_feeders(grid, rows)
     and skips_no_stage(rows)
     and has_one_stage_per_block(rows)
+    and has_band_for_every_stage(grid, rows)
+    and meets_every_band(grid, rows)
 }
 
 // Checks the whole table, and returns all that's wrong with it.
@@ -32,6 +37,8 @@ pub fn find_faults(grid: Grid, rows: [Row]) -> List<Fault> {
     + essential_faults(grid, rows)
     + numbering_faults(rows)
     + block_faults(rows)
+    + extra_stage_faults(grid, rows)
+    + band_faults(grid, rows)
 }
 
 pub spec fn lists_every_feeder_once(grid: Grid, rows: [Row]) -> Bool {
@@ -198,6 +205,82 @@ fn block_faults(rows: [Row]) -> List<Fault> {
   faults
 }
 
+pub spec fn has_band_for_every_stage(grid: Grid, rows: [Row]) -> Bool {
+  every row in rows {
+    if row.place is some(place) { place.stage <= grid.bands.size }
+  }
+}
+
+fn extra_stage_faults(grid: Grid, rows: [Row]) -> List<Fault> {
+  claim result.is_empty() == has_band_for_every_stage(grid, rows)
+
+  var faults = List<Fault>()
+  for at, row in rows {
+    if row.place is some(place) and place.stage > grid.bands.size {
+      faults.push(Fault { row: at, problem: :no_band(place.stage) })
+    }
+  }
+
+  faults
+}
+
+// The loads are the known ones, whatever the table says.
+pub spec fn shed_kilowatts(grid: Grid, rows: [Row], stage: Int) -> Int {
+  rows.sum(row => match (row.place, grid.feeders.get(row.feeder)) {
+    (some(place), some(feeder)) if place.stage == stage => feeder.load.units
+    else => 0
+  })
+}
+
+// A band's units are hundredths of a percent, so there are 10,000 in the whole.
+pub spec fn is_in_band(kilowatts: Int, band: Band, grid: Grid) -> Bool {
+  total = grid.system_load.units
+  band.low.units * total <= kilowatts * 10_000 <= band.high.units * total
+}
+
+// This covers a stage that the table leaves out too, which sheds nothing.
+pub spec fn meets_every_band(grid: Grid, rows: [Row]) -> Bool {
+  every index, band in grid.bands {
+    is_in_band(shed_kilowatts(grid, rows, index + 1), band, grid)
+  }
+}
+
+// A stage's load isn't any one line's fault, so it's reported once, at the stage's first row.
+fn band_faults(grid: Grid, rows: [Row]) -> List<Fault> {
+  claim result.is_empty() == meets_every_band(grid, rows)
+
+  var faults = List<Fault>()
+  for index, band in grid.bands {
+    stage = index + 1
+    if band_problem(grid, band, stage, shed_load(grid, rows, stage)) is some(problem) {
+      faults.push(Fault { row: rows.find_where(row => row.place?.stage == stage), problem })
+    }
+  }
+
+  faults
+}
+
+pub fn band_problem(grid: Grid, band: Band, stage: Stage, shed: Megawatts) -> Problem? {
+  claim (result is none) == is_in_band(shed.units, band, grid)
+
+  if shed < grid.least_load(band) { return :under_band(stage, shed, grid.least_load(band)) }
+  if shed > grid.most_load(band) { return :over_band(stage, shed, grid.most_load(band)) }
+  none
+}
+
+pub fn shed_load(grid: Grid, rows: [Row], stage: Stage) -> Megawatts {
+  claim result.units == shed_kilowatts(grid, rows, stage)
+
+  var shed: Megawatts = 0
+  for row in rows {
+    if row.place?.stage == stage and grid.feeders.get(row.feeder) is some(feeder) {
+      shed += feeder.load
+    }
+  }
+
+  shed
+}
+
 pub fn Problem.message(self) -> Text {
   match self {
     :missing(feeder, load) => "{feeder} is missing; mend its line, or add: {feeder} - - {load}"
@@ -207,5 +290,10 @@ pub fn Problem.message(self) -> Text {
     :essential(feeder) => "{feeder} is essential, so its block and stage must be -"
     :after_gap(skipped) => "stage {skipped} is skipped; number the stages from 1 with no gaps"
     :split_block(block, stage) => "block {block} is in stage {stage} above, and can't be in two"
+    :no_band(stage) => "stage {stage} has no target band"
+    :under_band(stage, shed, least) =>
+      "stage {stage} sheds {shed} MW, which is {least - shed} MW under its band"
+    :over_band(stage, shed, most) =>
+      "stage {stage} sheds {shed} MW, which is {shed - most} MW over its band"
   }
 }

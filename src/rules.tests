@@ -33,8 +33,10 @@ test "a load can't be retyped" {
 }
 
 test "an essential feeder can't be in a block" {
-  expect faults_with("Hospital - -", "Hospital B1 1")
-    .has(Fault { row: 2, problem: :essential("Hospital") })
+  expect faults_with("Hospital - -", "Hospital B1 1") == [
+    Fault { row: 2, problem: :essential("Hospital") },
+    Fault { row: 0, problem: :over_band(1, 80, 24) },
+  ]
 }
 
 test "each line after a skipped stage is at fault" {
@@ -54,4 +56,42 @@ test "stages can be listed in any order, and can have several blocks" {
 
 test "a block can't be in two stages" {
   expect faults_with("B2", "B1") == [Fault { row: 1, problem: :split_block("B1", 1) }]
+}
+
+test "a stage needs a band" {
+  expect faults_with("Farm - -", "Farm B3 3") == [Fault { row: 3, problem: :no_band(3) }]
+}
+
+test "both ends of a band are inside it" {
+  expect faults_with("Depot - -", "Depot B1 1").is_empty()
+  expect faults_with(
+    "Quay B2 2 10\nHospital - - 60\nFarm - -",
+    "Quay - - 10\nHospital - - 60\nFarm B2 2",
+  ).is_empty()
+}
+
+test "a stage outside its band is reported at its first line" {
+  expect faults_with("Farm - -", "Farm B2 2") == [Fault { row: 1, problem: :over_band(2, 16, 14) }]
+}
+
+test "retyping a load doesn't bring a stage into its band" {
+  expect faults_with("Farm - - 6", "Farm B2 2 0")
+    == [Fault { row: 3, problem: :wrong_load(6) }, Fault { row: 1, problem: :over_band(2, 16, 14) }]
+}
+
+test "the last stage can be left out only if its band starts at 0" {
+  expect faults_with("Quay B2 2", "Quay - -")
+    == [Fault { row: none, problem: :under_band(2, 0, 6) }]
+  optional_third = sample_grid("{samples.bands_file}3,0,5")
+  expect find_faults(optional_third, rows_of(good_table)).is_empty()
+}
+
+test "a share isn't rounded into its band" {
+  feeders = grid.read_feeders("feeder,load_mw,essential\nA,1,no\nB,2,no")
+  third = rows_of("A X 1 1\nB - - 2")
+  expect find_faults(Grid.new(feeders, [Band { low: 33.33, high: 33.34 }]), third).is_empty()
+  expect find_faults(Grid.new(feeders, [Band { low: 0, high: 33.33 }]), third)
+    == [Fault { row: 0, problem: :over_band(1, 1, 0.999) }]
+  expect find_faults(Grid.new(feeders, [Band { low: 33.34, high: 50 }]), third)
+    == [Fault { row: 0, problem: :under_band(1, 1, 1.001) }]
 }
