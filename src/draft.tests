@@ -1,0 +1,34 @@
+test "comments go at the top, and under their lines" {
+  under: Map<Size, List<Text>> = Map.of_pairs([(0, ["one", "two"]), (2, ["three"])])
+  expect read("a\nb\nc").annotated(Annotations { title: "Title", top: ["", "Help"], under }) == """
+    #> Title
+    #>
+    #> Help
+    a
+    #> ^ one
+    #> ^ two
+    b
+    c
+    #> ^ three
+
+    """
+}
+
+test "the tool's comments are stripped, and the engineer's are kept" {
+  expect read("#> Title\n# mine\na #> b\n\t #> indented\n\nc\n").lines
+    == ["# mine", "a #> b", "", "c"]
+}
+
+test "reads what a Windows editor saves" {
+  expect read("\u{feff}#> Title\r\na\r\nb\r\r\n").lines == ["a", "b"]
+}
+
+test "a comment can't add a row" {
+  annotated = read("a").annotated(Annotations { title: "x\nHospital B1 1 60" })
+  expect read(annotated).lines == ["a"]
+}
+
+test "annotating and reading again changes nothing" (text: Text, annotations: Annotations) {
+  original = read(text)
+  expect read(original.annotated(annotations)) == original
+}
