@@ -1,26 +1,138 @@
-// These tests run the real main on a simulated machine.
-import server/scenarios { CommandResult, run_command, write_file }
+// These tests run the real main on a simulated machine, with a scripted engineer at the editor.
+import server/scenarios { CommandResult, read_file, run_command, write_file }
+import ./samples { good_table }
 
-const feeders_file = "feeder,load_mw,essential\nHospital,70,yes\nMill Road,20,no\nQuay,10,no\n"
-const bands_file = "stage,min_percent,max_percent\n1,15,25\n2,5,15\n"
+const inputs = "feeders.csv bands.csv"
 
-fn with_tool(scene: fn()) {
-  files: List<(Str, [u8])> = [("feeders.csv", feeders_file.bytes), ("bands.csv", bands_file.bytes)]
-  scenarios.run(main, autostart: false, files: files, scene)
+const good_summary = """
+  System load is 100.000 MW.
+  stage  feeders  shed MW   share        target      target MW
+      1        1   20.000  20.00%  20.00-24.00%  20.000-24.000
+      2        1   10.000  10.00%   6.00-14.00%   6.000-14.000
+    all        2   30.000  30.00%
+
+  """
+
+const drops_hospital = good_table.replace("Hospital - -", "Hospital B1 1")
+
+// What the engineer does with the editor once. With no `saves`, the file is left as it is.
+data Visit { saves: Text? = none, exit_code: u8 = 0 }
+
+// Stands in for the shell that runs the editor. On visit N, it copies what it's shown to shown/N,
+// and does what visits/N says.
+fn fake_editor() -> u8 {
+  {
+    file = system.any_path(Env.get("APP_FILE") else panic("`any_editor` names the file there"))
+    io.make_folders("shown")
+    number = io.list_names("shown").size
+    io.save("shown/{number}", io.read(file))
+    if io.exists("visits/{number}.text") { io.save(file, io.read("visits/{number}.text")) }
+    io.read("visits/{number}")[0]
+  } catch e {
+    panic("the editor was opened too often, or on a bad file: {e}")
+  }
+}
+
+fn with_engineer(visits: [Visit], scene: fn()) {
+  settings: [Str] = ["EDITOR=edit", "TMPDIR=temp"]
+  scenarios.run(
+    main,
+    autostart: false,
+    settings: settings,
+    other_programs: _ => fake_editor(),
+    () => {
+      write_file("feeders.csv", samples.feeders_file)
+      write_file("bands.csv", samples.bands_file)
+      write_file("temp/.keep", "")
+      for number, visit in visits {
+        write_file("visits/{number}", [visit.exit_code])
+        if visit.saves is some(text) { write_file("visits/{number}.text", text) }
+      }
+
+      scene()
+      for number in 0..visits.size { expect read_file("shown/{number}") is not none }
+    },
+  )
+}
+
+fn shown(visit: Int) -> Text {
+  read_file("shown/{visit}") else panic("there was no such visit")
 }
 
 fn refusal(message: Str) -> CommandResult {
   CommandResult { exit_code: 2, stderr: "block-review: {message}\n" }
 }
 
-test "reads the feeders and the bands" with scenarios {
-  with_tool(() => {
-    expect run_command("feeders.csv bands.csv").stdout == "System load is 100.000 MW.\n"
+test "the proposal is opened, and can be accepted as it is" with scenarios {
+  with_engineer([Visit {}], () => {
+    expect run_command(inputs) == CommandResult { stdout: good_summary }
+    expect draft.read(shown(0)).lines == [
+      "# feeder   block  stage  load MW",
+      "Mill Road  B1         1   20.000",
+      "Quay       B2         2   10.000",
+      "Hospital   -          -   60.000",
+      "Farm       -          -    6.000",
+      "Depot      -          -    4.000",
+    ]
+  })
+}
+
+test "a faulty table is reopened with comments until it passes" with scenarios {
+  skips_a_stage = good_table.replace("B2 2", "B2 3")
+  visits = [
+    Visit { saves: drops_hospital },
+    Visit { saves: skips_a_stage },
+    Visit { saves: good_table },
+  ]
+  with_engineer(visits, () => {
+    expect run_command(inputs) == CommandResult { stdout: good_summary }
+    expect shown(1).contains("\nHospital B1 1 60\n#> ^ Hospital is essential")
+    expect shown(2).contains("\nQuay B2 3 10\n#> ^ stage 2 is skipped")
+  })
+}
+
+const again_question = "The table is unchanged, with 2 problems. Edit it again? [Y/n]\n"
+
+test "a faulty table that's left unchanged is reopened if the engineer wants" with scenarios {
+  with_engineer([Visit { saves: drops_hospital }, Visit {}, Visit { saves: good_table }], () => {
+    expect run_command(inputs, input: each("\n", "y\n"))
+      == CommandResult { stdout: good_summary, stderr: again_question }
+    expect shown(2) == shown(1)
+  })
+}
+
+test "an editor that changes nothing isn't started forever" with scenarios {
+  with_engineer([Visit { saves: drops_hospital }, Visit {}], () => {
+    expect run_command(inputs, input: each("", "n\n")) == CommandResult {
+      exit_code: 1,
+      stderr: "{again_question}block-review: nothing was written\n",
+    }
+  })
+}
+
+test "deleting every row gives up" with scenarios {
+  with_engineer([Visit { saves: each("", "#> Title\n# mine\n\n") }], () => {
+    expect run_command(inputs)
+      == CommandResult { exit_code: 1, stderr: "block-review: nothing was written\n" }
+  })
+}
+
+test "an editor that fails stops the run" with scenarios {
+  with_engineer([Visit { exit_code: 1 }], () => {
+    expect run_command(inputs)
+      == CommandResult { exit_code: 3, stderr: "block-review: the editor exited with code 1\n" }
+  })
+}
+
+test "there has to be an editor" with scenarios {
+  with_engineer([], () => {
+    expect run_command("EDITOR= {inputs}")
+      == refusal("set VISUAL or EDITOR to the editor that you want to use")
   })
 }
 
 test "names the input that can't be used" with scenarios {
-  with_tool(() => {
+  with_engineer([], () => {
     write_file("bad.csv", "feeder,load_mw,essential\nA,1,maybe\n")
     expect run_command("feeders.csv gone.csv") == refusal("gone.csv: no such file or folder")
     expect run_command("bad.csv bands.csv")
