@@ -8,7 +8,7 @@ import ./questions
 import ./review
 import ./rows
 
-// Why the editing ended before the table passed.
+// Why a run ended before its table was written.
 pub type Stop = no_editor | abandoned | broke(reason: Text)
 
 pub fn edit_until_it_passes(known: Grid, take start: Draft) -> Draft {

@@ -1,11 +1,13 @@
-// block-review FEEDERS BANDS
+// block-review FEEDERS BANDS --out FILE
 import cli
 import io
 import system
-import ./draft
-import ./editing
+import user
+import ./draft { Draft }
+import ./editing { Stop }
 import ./grid { Grid }
 import ./proposal
+import ./questions
 import ./review
 import ./rows
 
@@ -13,9 +15,23 @@ import ./rows
 data Options {
   feeders: cli.File,  // a CSV file with the columns feeder, load_mw and essential
   bands: cli.File,    // a CSV file with the columns stage, min_percent and max_percent
+  out: cli.File,      // where to write the accepted table
 }
 
-Options is cli.Cli { feeders as "FEEDERS", bands as "BANDS" }
+Options is cli.Cli {
+  feeders as "FEEDERS", bands as "BANDS", out as "-o --out FILE"
+}
+
+// What's written reads back as the table that the engineer approved, and that table passes against
+// the feeders and bands that were read.
+claim before write_table(_, text, _) {
+  last read_grid returned known
+    and last approve(known, table, _, _) returned true
+    and draft.read(text).lines == table.lines
+    and review.passes(known, table.lines)
+}
+
+claim never uses files except [files.read, user.any_editor, write_table]
 
 // Why a run can't start.
 data Refusal { message: Text }
@@ -34,6 +50,51 @@ fn read_grid(options: Options) -> Grid {
   }
 }
 
+// Refuses an output that can't be right before the engineer has spent any time on the table.
+fn check_output(options: Options) {
+  out = options.out.path()
+  (is_input, is_folder) = (
+    io.is_same_file(out, options.feeders.path()) or io.is_same_file(out, options.bands.path()),
+    io.stat(out)?.kind == :folder,
+  ) catch e {
+    fail Refusal { message: "{e.unquoted()}" }
+  }
+
+  if is_input { fail Refusal { message: "--out would overwrite an input" } }
+  if is_folder { fail Refusal { message: "--out is a folder" } }
+}
+
+// Shows each stage's share of system load, and asks whether to write the table.
+fn approve(known: Grid, table: Draft, out: cli.File, replaces: Bool) -> Bool {
+  claim if succeeds { last questions.ask returned answer and result == answer }
+  claim before questions.ask(_, _) { io.write_stdout returned _ }
+
+  io.write_stdout(review.summary(known, table))
+  action = if replaces {
+    "Replace {out.text()} with this table"
+  } else {
+    "Write this table to {out.text()}"
+  }
+
+  questions.ask("{action} for review?", false)
+}
+
+// A file that appears while the question is open is left alone, since nobody agreed to replace it.
+fn write_table(out: Path, text: Str, replaces: Bool) {
+  if replaces { io.save(out, text) } else { io.save_new(out, text) }
+}
+
+fn review_and_write(known: Grid, start: Draft, out: cli.File) {
+  table = editing.edit_until_it_passes(known, start)
+  {
+    replaces = io.exists(out.path())
+    if not approve(known, table, out, replaces) { fail Stop.abandoned }
+    write_table(out.path(), review.for_reviewers(known, table), replaces)
+  } catch io.Error(e) {
+    fail Stop.broke("{e.unquoted()}")
+  }
+}
+
 // Prints the message on standard error, with any control characters escaped, and returns the code.
 fn report(exit_code: u8, message: Str) -> u8 {
   io.report(exit_code, "block-review: {system.unquoted_line(message)}")
@@ -42,8 +103,9 @@ fn report(exit_code: u8, message: Str) -> u8 {
 fn main() -> u8 {
   options = cli.read<Options>("block-review") catch e { return cli.report(e) }
   known = read_grid(options) catch e { return report(2, e.message) }
+  check_output(options) catch e { return report(2, e.message) }
   start = draft.read(rows.write_lines(proposal.propose(known)).join("\n"))
-  table = editing.edit_until_it_passes(known, start) catch stop {
+  review_and_write(known, start, options.out) catch stop {
     return match stop {
       :no_editor => report(2, "set VISUAL or EDITOR to the editor that you want to use")
       :abandoned => report(1, "nothing was written")
@@ -51,6 +113,5 @@ fn main() -> u8 {
     }
   }
 
-  Console.print(review.summary(known, table).trim_end())
-  0
+  report(0, "wrote {options.out.text()}")
 }

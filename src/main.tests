@@ -1,8 +1,10 @@
 // These tests run the real main on a simulated machine, with a scripted engineer at the editor.
-import server/scenarios { CommandResult, read_file, run_command, write_file }
+import server/scenarios {
+  CommandResult, becomes_true, read_file, run_command, start_command, write_file,
+}
 import ./samples { good_table }
 
-const inputs = "feeders.csv bands.csv"
+const inputs = "feeders.csv bands.csv --out table.txt"
 
 const good_summary = """
   System load is 100.000 MW.
@@ -12,6 +14,10 @@ const good_summary = """
     all        2   30.000  30.00%
 
   """
+
+const write_question = "Write this table to table.txt for review? [y/N]\n"
+const wrote = "block-review: wrote table.txt\n"
+const accepted = CommandResult { stdout: good_summary, stderr: write_question + wrote }
 
 const drops_hospital = good_table.replace("Hospital - -", "Hospital B1 1")
 
@@ -65,7 +71,7 @@ fn refusal(message: Str) -> CommandResult {
 
 test "the proposal is opened, and can be accepted as it is" with scenarios {
   with_engineer([Visit {}], () => {
-    expect run_command(inputs) == CommandResult { stdout: good_summary }
+    expect run_command(inputs, input: "y\n") == accepted
     expect draft.read(shown(0)).lines == [
       "# feeder   block  stage  load MW",
       "Mill Road  B1         1   20.000",
@@ -85,7 +91,7 @@ test "a faulty table is reopened with comments until it passes" with scenarios {
     Visit { saves: good_table },
   ]
   with_engineer(visits, () => {
-    expect run_command(inputs) == CommandResult { stdout: good_summary }
+    expect run_command(inputs, input: "y\n") == accepted
     expect shown(1).contains("\nHospital B1 1 60\n#> ^ Hospital is essential")
     expect shown(2).contains("\nQuay B2 3 10\n#> ^ stage 2 is skipped")
   })
@@ -95,8 +101,8 @@ const again_question = "The table is unchanged, with 2 problems. Edit it again? 
 
 test "a faulty table that's left unchanged is reopened if the engineer wants" with scenarios {
   with_engineer([Visit { saves: drops_hospital }, Visit {}, Visit { saves: good_table }], () => {
-    expect run_command(inputs, input: each("\n", "y\n"))
-      == CommandResult { stdout: good_summary, stderr: again_question }
+    expect run_command(inputs, input: each("\ny\n", "y\ny\n"))
+      == CommandResult { stdout: good_summary, stderr: again_question + write_question + wrote }
     expect shown(2) == shown(1)
   })
 }
@@ -134,8 +140,79 @@ test "there has to be an editor" with scenarios {
 test "names the input that can't be used" with scenarios {
   with_engineer([], () => {
     write_file("bad.csv", "feeder,load_mw,essential\nA,1,maybe\n")
-    expect run_command("feeders.csv gone.csv") == refusal("gone.csv: no such file or folder")
-    expect run_command("bad.csv bands.csv")
+    expect run_command("feeders.csv gone.csv -o table.txt")
+      == refusal("gone.csv: no such file or folder")
+    expect run_command("bad.csv bands.csv -o table.txt")
       == refusal("bad.csv: line 2: essential must be yes or no")
+  })
+}
+
+test "the file has the summary and the engineer's lines, and none of the old comments"
+    with scenarios {
+  with_engineer([Visit { saves: "# Agreed\n#> ^ an old fault\n{good_table}" }], () => {
+    expect run_command(inputs, input: "YES\n") == accepted
+    expect read_file("table.txt") == """
+      #> Block table for review
+      #>
+      #> System load is 100.000 MW.
+      #> stage  feeders  shed MW   share        target      target MW
+      #>     1        1   20.000  20.00%  20.00-24.00%  20.000-24.000
+      #>     2        1   10.000  10.00%   6.00-14.00%   6.000-14.000
+      #>   all        2   30.000  30.00%
+      #>
+      # Agreed
+      {good_table}
+
+      """
+  })
+}
+
+test "nothing is written without a yes" with scenarios {
+  with_engineer([Visit {}], () => {
+    expect run_command(inputs, input: each("", "\n", "no\n", "yep\n")).exit_code == 1
+    expect read_file("table.txt") is none
+  })
+}
+
+test "on a terminal, only a yes writes the table" with scenarios {
+  with_engineer([Visit {}], () => {
+    keys = each("y\r", "n\r", "\r", "\u{3}", "\u{4}")
+    process = start_command(inputs, has_terminal: true)
+    expect becomes_true(5s, () => process.terminal_output().contains("for review?"))
+    expect process.terminal_output().contains("20.00%")
+    process.type_text(keys)
+    expect process.wait_for_exit(5s) == if keys == "y\r" { 0 } else { 1 }
+    expect (read_file("table.txt") is not none) == (keys == "y\r")
+  })
+}
+
+test "the question says when a file would be replaced" with scenarios {
+  with_engineer([Visit {}, Visit {}], () => {
+    write_file("table.txt", "old")
+    expect run_command(inputs, input: "n\n").stderr.starts_with("Replace table.txt with this table")
+    expect read_file("table.txt") == "old"
+    expect run_command(inputs, input: "y\n").exit_code == 0
+    expect read_file("table.txt")?.starts_with("#> Block table for review") == true
+  })
+}
+
+test "of two engineers who are asked at once, the second doesn't overwrite the first"
+    with scenarios {
+  with_engineer([Visit { saves: "# slow\n{good_table}" }, Visit {}], () => {
+    slow = start_command(inputs)
+    expect becomes_true(5s, () => slow.stderr().contains(write_question))
+    expect run_command(inputs, input: "y\n") == accepted
+    first = read_file("table.txt")
+    slow.type_text("y\n")
+    expect slow.wait_for_exit(5s) == 3
+    expect read_file("table.txt") == first
+  })
+}
+
+test "an output that can't be right is refused before the editor opens" with scenarios {
+  with_engineer([], () => {
+    expect run_command("feeders.csv bands.csv -o {each("./feeders.csv", "bands.csv")}")
+      == refusal("--out would overwrite an input")
+    expect run_command("feeders.csv bands.csv -o temp") == refusal("--out is a folder")
   })
 }
