@@ -2,6 +2,7 @@
 import exec
 import io
 import user
+import ./backup { Backup }
 import ./draft { Draft }
 import ./grid { Grid }
 import ./questions
@@ -11,7 +12,7 @@ import ./rows
 // Why a run ended before its table was written.
 pub type Stop = no_editor | abandoned | broke(reason: Text)
 
-pub fn edit_until_it_passes(known: Grid, take start: Draft) -> Draft {
+pub fn edit_until_it_passes(known: Grid, take start: Draft, edit edits: Backup) -> Draft {
   claim if succeeds { review.passes(known, result.lines) }
 
   var table = start, findings = review.check(known, table)
@@ -19,6 +20,7 @@ pub fn edit_until_it_passes(known: Grid, take start: Draft) -> Draft {
     saved = draft.read(open_editor(review.for_editor(known, table, findings)))
     if saved.lines.all(line => rows.read_line(line) is :remark) { fail Stop.abandoned }
     is_unchanged = saved == table
+    if not is_unchanged { edits.keep(saved) }
     table = saved
     findings = review.check(known, table)
     if findings.is_empty() { return table }

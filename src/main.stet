@@ -1,8 +1,9 @@
-// block-review FEEDERS BANDS --out FILE
+// block-review FEEDERS BANDS --out FILE [--from FILE]
 import cli
 import io
 import system
 import user
+import ./backup { Backup }
 import ./draft { Draft }
 import ./editing { Stop }
 import ./grid { Grid }
@@ -16,10 +17,11 @@ data Options {
   feeders: cli.File,  // a CSV file with the columns feeder, load_mw and essential
   bands: cli.File,    // a CSV file with the columns stage, min_percent and max_percent
   out: cli.File,      // where to write the accepted table
+  start: cli.File?,   // start from this table, and not from a new proposal
 }
 
 Options is cli.Cli {
-  feeders as "FEEDERS", bands as "BANDS", out as "-o --out FILE"
+  feeders as "FEEDERS", bands as "BANDS", out as "-o --out FILE", start as "--from FILE"
 }
 
 // What's written reads back as the table that the engineer approved, and that table passes against
@@ -31,7 +33,13 @@ claim before write_table(_, text, _) {
     and review.passes(known, table.lines)
 }
 
-claim never uses files except [files.read, user.any_editor, write_table]
+claim never uses files except [
+  files.read,
+  user.any_editor,
+  Backup.keep,
+  Backup.discard,
+  write_table,
+]
 
 // Why a run can't start.
 data Refusal { message: Text }
@@ -48,6 +56,13 @@ fn read_grid(options: Options) -> Grid {
   Grid.new(grid.read_feeders(read_input(options.feeders)), bands) catch grid.BadInput(e) {
     fail Refusal { message: "{options.feeders.text()}: {e.message}" }
   }
+}
+
+fn first_draft(known: Grid, file: cli.File?) -> Draft {
+  draft.read(match file {
+    some(named) => read_input(named)
+    none => rows.write_lines(proposal.propose(known)).join("\n")
+  })
 }
 
 // Refuses an output that can't be right before the engineer has spent any time on the table.
@@ -84,8 +99,8 @@ fn write_table(out: Path, text: Str, replaces: Bool) {
   if replaces { io.save(out, text) } else { io.save_new(out, text) }
 }
 
-fn review_and_write(known: Grid, start: Draft, out: cli.File) {
-  table = editing.edit_until_it_passes(known, start)
+fn review_and_write(known: Grid, start: Draft, out: cli.File, edit edits: Backup) {
+  table = editing.edit_until_it_passes(known, start, edit edits)
   {
     replaces = io.exists(out.path())
     if not approve(known, table, out, replaces) { fail Stop.abandoned }
@@ -104,14 +119,19 @@ fn main() -> u8 {
   options = cli.read<Options>("block-review") catch e { return cli.report(e) }
   known = read_grid(options) catch e { return report(2, e.message) }
   check_output(options) catch e { return report(2, e.message) }
-  start = draft.read(rows.write_lines(proposal.propose(known)).join("\n"))
-  review_and_write(known, start, options.out) catch stop {
-    return match stop {
+  start = first_draft(known, options.start) catch e { return report(2, e.message) }
+  var edits = Backup.new()
+  review_and_write(known, start, options.out, edit edits) catch stop {
+    exit_code = match stop {
       :no_editor => report(2, "set VISUAL or EDITOR to the editor that you want to use")
       :abandoned => report(1, "nothing was written")
       :broke(reason) => report(3, reason)
     }
+
+    edits.hand_over()
+    return exit_code
   }
 
+  edits.discard()
   report(0, "wrote {options.out.text()}")
 }

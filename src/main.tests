@@ -1,6 +1,6 @@
 // These tests run the real main on a simulated machine, with a scripted engineer at the editor.
 import server/scenarios {
-  CommandResult, becomes_true, read_file, run_command, start_command, write_file,
+  CommandResult, becomes_true, main_host, read_file, run_command, start_command, write_file,
 }
 import ./samples { good_table }
 
@@ -108,8 +108,9 @@ test "a faulty table that's left unchanged is reopened if the engineer wants" wi
 }
 
 test "an editor that changes nothing isn't started forever" with scenarios {
-  with_engineer([Visit { saves: drops_hospital }, Visit {}], () => {
-    expect run_command(inputs, input: each("", "n\n")) == CommandResult {
+  with_engineer([Visit {}], () => {
+    write_file("start.txt", drops_hospital)
+    expect run_command("{inputs} --from start.txt", input: each("", "n\n")) == CommandResult {
       exit_code: 1,
       stderr: "{again_question}block-review: nothing was written\n",
     }
@@ -142,6 +143,7 @@ test "names the input that can't be used" with scenarios {
     write_file("bad.csv", "feeder,load_mw,essential\nA,1,maybe\n")
     expect run_command("feeders.csv gone.csv -o table.txt")
       == refusal("gone.csv: no such file or folder")
+    expect run_command("{inputs} --from gone") == refusal("gone: no such file or folder")
     expect run_command("bad.csv bands.csv -o table.txt")
       == refusal("bad.csv: line 2: essential must be yes or no")
   })
@@ -214,5 +216,71 @@ test "an output that can't be right is refused before the editor opens" with sce
     expect run_command("feeders.csv bands.csv -o {each("./feeders.csv", "bands.csv")}")
       == refusal("--out would overwrite an input")
     expect run_command("feeders.csv bands.csv -o temp") == refusal("--out is a folder")
+  })
+}
+
+test "a table that was written can be revised in place" with scenarios {
+  with_engineer([Visit { saves: "# Agreed\n{good_table}" }, Visit {}], () => {
+    expect run_command(inputs, input: "y\n") == accepted
+    first = read_file("table.txt")
+    expect run_command("{inputs} --from table.txt", input: "y\n").exit_code == 0
+    expect read_file("table.txt") == first
+  })
+}
+
+// Returns the path that a run offered for --from.
+fn backup_named_in(stderr: Str) -> Text {
+  (_, some(rest)) = stderr.cut_text("run again with --from ") else panic("no backup was offered")
+  rest.trim()
+}
+
+test "edits can be resumed, however the editing ended" with scenarios {
+  ending = each(Visit {}, Visit { saves: "" }, Visit { exit_code: 1 })
+  with_engineer([Visit { saves: drops_hospital }, ending, Visit { saves: good_table }], () => {
+    kept = backup_named_in(run_command(inputs).stderr)
+    expect run_command("{inputs} --from {kept}", input: "y\n") == accepted
+    expect shown(2) == shown(1)
+  })
+}
+
+test "edits are kept if the engineer says no, or the table can't be written" with scenarios {
+  with_engineer([Visit { saves: good_table }], () => {
+    (answer, exit_code) = each(("n\n", 1), ("y\n", 3))
+    run = run_command("feeders.csv bands.csv --out missing/table.txt", input: answer)
+    expect run.exit_code == exit_code
+    expect read_file(backup_named_in(run.stderr)) == "{good_table}\n"
+  })
+}
+
+test "what a failing editor saved isn't accepted, or lost" with scenarios {
+  with_engineer([Visit { saves: good_table, exit_code: 1 }], () => {
+    run = run_command(inputs, input: "y\n")
+    (_, some(path)) =
+      run.stderr.cut_text("what it last saved is in ") else panic("no file is named")
+    expect run.exit_code == 3 and read_file("table.txt") is none
+    expect read_file(path.trim()) == good_table
+  })
+}
+
+fn backups() -> List<Text> {
+  var found = List<Text>()
+  main_host().edit_disk(disk => {
+    found = disk.files.keys().filter(path => path.contains("block-review-"))
+  })
+
+  found
+}
+
+test "edits outlast a kill, and are tidied away once the table is written" with scenarios {
+  with_engineer([Visit { saves: good_table }], () => {
+    process = start_command(inputs)
+    expect becomes_true(5s, () => process.stderr().contains(write_question))
+    if each(true, false) {
+      process.signal(:kill)
+      expect backups().map(path => read_file(path)) == ["{good_table}\n"]
+    } else {
+      process.type_text("y\n")
+      expect process.wait_for_exit(5s) == 0 and backups().is_empty()
+    }
   })
 }

@@ -1,0 +1,43 @@
+// A copy of the engineer's latest edits. It's saved each time the editor closes, and not when the
+// run ends, so that it outlasts a kill or a lost connection too.
+import io
+import uuid
+import ./draft { Draft }
+
+type State = no_edits | saved | unsaved(text: Text)
+
+pub type Backup { path: Path, state: State }
+
+pub fn Backup.new() -> Backup {
+  // Others may share the folder, so the name mustn't be one that they could guess.
+  name = "block-review-{uuid.v4(Random.bytes(16))}.txt"
+  Backup { path: "{io.temp_folder()}/{name}", state: :no_edits }
+}
+
+// A failure doesn't end the run, since the table itself may still be written.
+pub fn Backup.keep(edit self, table: Draft) {
+  text = table.lines.join("\n") + "\n"
+  io.save_private(@path, text) catch e {
+    io.print_error("block-review: can't keep a copy of your edits: {e.unquoted()}")
+    @state = :unsaved(text)
+    return
+  }
+
+  @state = :saved
+}
+
+// For a run that ends without writing its table.
+pub fn Backup.hand_over(self) {
+  match @state {
+    :no_edits => {}
+    :saved => io.print_error("block-review: to resume your edits, run again with --from {@path}")
+    :unsaved(text) => io.print_error("block-review: your edits are only here:\n{text.trim_end()}")
+  }
+}
+
+// For a run that has written its table.
+pub fn Backup.discard(self) {
+  io.remove(@path) catch e {
+    io.print_error("block-review: can't remove the copy of your edits: {e.unquoted()}")
+  }
+}
