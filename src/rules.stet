@@ -41,6 +41,31 @@ pub fn find_faults(grid: Grid, rows: [Row]) -> List<Fault> {
     + band_faults(grid, rows)
 }
 
+// The harms that the rules are there to prevent, from the operator's side.
+pub proof fn accepted_tables_do_no_harm(grid: Grid, rows: [Row]) {
+  require is_acceptable(grid, rows)
+
+  // No stage counts on a feeder that an earlier stage has already dropped.
+  claim every i, one in rows {
+    every j, other in rows {
+      if i < j { one.feeder != other.feeder }
+    }
+  }
+
+  // A stage that's meant to shed load really drops a loaded feeder that isn't essential.
+  claim every index, band in grid.bands {
+    if band.low > 0 {
+      any row in rows {
+        row.place is some(place)
+          and place.stage == index + 1
+          and grid.feeders.get(row.feeder) is some(feeder)
+          and feeder.load > 0
+          and not feeder.is_essential
+      }
+    }
+  }
+}
+
 pub spec fn lists_every_feeder_once(grid: Grid, rows: [Row]) -> Bool {
   every name, _ in grid.feeders { rows.count(row => row.feeder == name) == 1 }
 }
