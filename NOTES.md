@@ -23,3 +23,24 @@
 5. The tool's comments never change what my table means.
 6. No table is written until it has passed and I've said yes, and what's written is what I saw.
 7. If I stop before the table is written, the edits that I saved aren't lost.
+
+## Other rules
+- Both ends of a band are inside it. A share is rounded only where it's shown.
+- Names of feeders and blocks are case-sensitive. A feeder's name may have spaces, and a run of them
+  counts as one. It can't start with `#` or have a control character. A block's name is one word.
+- A comment is a whole line, since a name may have a `#` in it.
+- System load has to be above 0, and at most 10,000,000 MW, which is more than the world's.
+- The feeder and band files are read once, at the start.
+- A missing feeder or an empty stage has no line, so it's reported at the top. A stage that's
+  outside its band is reported once, under its first line.
+- If a faulty table comes back unchanged, the tool asks before it opens the editor again.
+- If the editor exits with an error, as after vim's `:cq`, the run stops, even if it saved a table
+  that would pass. The tool names the file that has what it saved.
+- Enter by itself at the last question means no, and a no ends the run. With no terminal, answers
+  are read as lines of standard input, and its end means no.
+- The question says when `--out` would replace a file. One that appears after it's asked isn't
+  replaced. `--out` can't be the feeder or band file.
+- The written file is the engineer's lines as they were saved, less trailing spaces, below the
+  summary.
+- The copy of a run's edits is removed once that run writes its table. A file given to `--from`
+  is never removed.
