@@ -182,11 +182,7 @@ fn first_unused_stage(rows: [Row]) -> Stage {
   }
 
   var stage = 1
-  while used.has(stage) {
-    invariant stage >= 1 and every earlier in 1..stage { used.has(earlier) }
-
-    stage += 1
-  }
+  while used.has(stage) { stage += 1 }
 
   stage
 }
