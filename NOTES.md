@@ -38,6 +38,7 @@
   that would pass. The tool names the file that has what it saved.
 - Enter by itself at the last question means no, and a no ends the run. With no terminal, answers
   are read as lines of standard input, and its end means no.
+- On a terminal, keys that were typed before a question are thrown away, and don't answer it.
 - The question says when `--out` would replace a file. One that appears after it's asked isn't
   replaced. `--out` can't be the feeder or band file.
 - The written file is the engineer's lines as they were saved, less trailing spaces, below the

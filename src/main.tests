@@ -2,6 +2,7 @@
 import server/scenarios {
   CommandResult, becomes_true, main_host, read_file, run_command, start_command, write_file,
 }
+import tasks
 import ./samples { good_table }
 
 const inputs = "feeders.csv bands.csv --out table.txt"
@@ -21,8 +22,9 @@ const accepted = CommandResult { stdout: good_summary, stderr: write_question + 
 
 const drops_hospital = good_table.replace("Hospital - -", "Hospital B1 1")
 
-// What the engineer does with the editor once. With no `saves`, the file is left as it is.
-data Visit { saves: Text? = none, exit_code: u8 = 0 }
+// What the engineer does with the editor once. With no `saves`, the file is left as it is. An
+// editor that `lingers` stays open for a second after that.
+data Visit { saves: Text? = none, lingers: Bool = false, exit_code: u8 = 0 }
 
 // Stands in for the shell that runs the editor. On visit N, it copies what it's shown to shown/N,
 // and does what visits/N says.
@@ -33,6 +35,11 @@ fn fake_editor() -> u8 {
     number = io.list_names("shown").size
     io.save("shown/{number}", io.read(file))
     if io.exists("visits/{number}.text") { io.save(file, io.read("visits/{number}.text")) }
+    if io.exists("visits/{number}.lingers") {
+      io.save("lingering", "")
+      _ = tasks.sleep(1s)
+    }
+
     io.read("visits/{number}")[0]
   } catch e {
     panic("the editor was opened too often, or on a bad file: {e}")
@@ -53,6 +60,7 @@ fn with_engineer(visits: [Visit], scene: fn()) {
       for number, visit in visits {
         write_file("visits/{number}", [visit.exit_code])
         if visit.saves is some(text) { write_file("visits/{number}.text", text) }
+        if visit.lingers { write_file("visits/{number}.lingers", "") }
       }
 
       scene()
@@ -185,6 +193,26 @@ test "on a terminal, only a yes writes the table" with scenarios {
     process.type_text(keys)
     expect process.wait_for_exit(5s) == if keys == "y\r" { 0 } else { 1 }
     expect (read_file("table.txt") is not none) == (keys == "y\r")
+  })
+}
+
+fn wait_for_lingering_editor() {
+  expect becomes_true(5s, () => read_file("lingering") is not none)
+}
+
+test "what's typed while the editor is open doesn't answer the last question" with scenarios {
+  with_engineer([Visit { lingers: true }], () => {
+    process = start_command("TERM={each("xterm", "dumb")} {inputs}", has_terminal: true)
+    wait_for_lingering_editor()
+    process.type_text(each("y\r", "y", "y\ry\ryes\r", "n\r"))
+    expect becomes_true(5s, () => process.terminal_output().contains("for review?"))
+    expect process.wait_for_exit(5s) is none and read_file("table.txt") is none
+
+    // Enter by itself is still a no, even if a y was left waiting for it.
+    (keys, exit_code) = each(("y\r", 0), ("\r", 1))
+    process.type_text(keys)
+    expect process.wait_for_exit(5s) == exit_code
+    expect (read_file("table.txt") is not none) == (exit_code == 0)
   })
 }
 

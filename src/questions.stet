@@ -2,11 +2,12 @@
 import io
 import screen_io
 import system
+import tasks
 import terminal
 import extra/prompt
 
 // Enter by itself gives the default. Ctrl-C, the end of the input and a broken terminal all mean
-// no.
+// no. Keys that were typed before the question don't answer it, though piped lines do.
 pub fn ask(question: Str, default: Bool) -> Bool {
   ask_on_terminal(question, default) catch e {
     e is terminal.NoTerminal(_) and ask_plainly(question, default)
@@ -14,10 +15,16 @@ pub fn ask(question: Str, default: Bool) -> Bool {
 }
 
 fn ask_on_terminal(question: Str, default: Bool) -> Bool {
-  terminal.prompt(screen => with screen_io.ScreenIo = screen { prompt.confirm(question, default) })
+  terminal.prompt(screen => with screen_io.ScreenIo = screen {
+    screen_io.ScreenIo.hold()  // This makes the terminal standard input, if it wasn't.
+    is_clear = discard_typed_keys()
+    screen_io.ScreenIo.release()
+    is_clear and prompt.confirm(question, default)
+  })
 }
 
 fn ask_plainly(question: Str, default: Bool) -> Bool {
+  if Terminal.is_terminal(:input) and not discard_typed_keys() { return false }
   loop {
     io.print_error("{question} {if default { "[Y/n]" } else { "[y/N]" }}")
     line = io.read_stdin_line(system.no_limit) catch _ { return false }
@@ -27,6 +34,28 @@ fn ask_plainly(question: Str, default: Bool) -> Bool {
       "y" | "yes" => return true
       "n" | "no" => return false
       else => io.print_error("Please answer yes or no.")
+    }
+  }
+}
+
+// How long the keyboard has to be quiet before a question is asked.
+const quiet_time = 50ms
+
+// Throws away what's waiting at the terminal, such as keys that were meant for an editor in another
+// window. Returns false if it can't.
+fn discard_typed_keys() -> Bool {
+  // In its normal mode, a terminal would hold back a line that has no Enter yet.
+  :done(mode) = Terminal.set_input_mode(:raw) else return false
+  is_clear = read_until_quiet()
+  Terminal.set_input_mode(mode) is :done(_) and is_clear
+}
+
+fn read_until_quiet() -> Bool {
+  loop {
+    match tasks.limit_waits(quiet_time, () => Stdin.read(4096)) {
+      :ok(_) => {}
+      :timed_out => return true
+      else => return false
     }
   }
 }

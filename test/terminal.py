@@ -1,0 +1,71 @@
+#!/usr/bin/env python3
+# Tries the built program, $PROGRAM, on a real terminal, with an editor that has its own window.
+import os
+import pathlib
+import pty
+import select
+import time
+
+PROGRAM = os.environ["PROGRAM"]
+TOP = pathlib.Path.cwd()
+
+# It saves an edit, and stays open until the test closes it, or for a minute at most.
+EDITOR = """
+echo '# my edit' >> "$1"
+touch saved
+for _ in $(seq 600); do test -e closed && exit; sleep 0.1; done
+"""
+
+
+def wait_until(condition):
+    deadline = time.monotonic() + 30
+    while not condition():
+        assert time.monotonic() < deadline, "timed out"
+        time.sleep(0.01)
+
+
+class Run:
+    """Starts the program in a new folder, and waits until its editor has saved."""
+
+    def __init__(self, name, term="xterm"):
+        self.folder = TOP / name
+        self.temp = self.folder / "temp"
+        self.temp.mkdir(parents=True)
+        os.chdir(self.folder)
+        pathlib.Path("feeders.csv").write_text("feeder,load_mw,essential\nA,8,yes\nB,2,no\n")
+        pathlib.Path("bands.csv").write_text("stage,min_percent,max_percent\n1,15,25\n")
+        pathlib.Path("editor").write_text(EDITOR)
+        self.screen = b""
+        self.pid, self.terminal = pty.fork()
+        if self.pid == 0:
+            settings = dict(os.environ, TERM=term, VISUAL="sh ./editor", TMPDIR=str(self.temp))
+            os.execve(PROGRAM, [PROGRAM, "feeders.csv", "bands.csv", "-o", "table.txt"], settings)
+        wait_until(lambda: os.path.exists("saved"))
+
+    def shows(self, text):
+        while text not in self.screen and select.select([self.terminal], [], [], 0)[0]:
+            self.screen += os.read(self.terminal, 4096)
+        return text in self.screen
+
+    def type(self, keys):
+        os.write(self.terminal, keys)
+
+    def wait_for_exit(self):
+        return os.waitstatus_to_exitcode(os.waitpid(self.pid, 0)[1])
+
+
+def early_keys_do_not_answer(name, early, answer, exit_code, term):
+    run = Run(name, term)
+    run.type(early)
+    wait_until(lambda: run.shows(b"y"))  # The terminal has echoed it.
+    pathlib.Path("closed").touch()
+    wait_until(lambda: run.shows(b"for review?"))
+    run.type(answer)
+    assert run.wait_for_exit() == exit_code, name
+    assert os.path.exists("table.txt") == (exit_code == 0), name
+
+
+for term in ["xterm", "dumb"]:
+    early_keys_do_not_answer(f"{term}-no", b"y\r", b"n\r", 1, term)
+    early_keys_do_not_answer(f"{term}-enter", b"y", b"\r", 1, term)
+    early_keys_do_not_answer(f"{term}-yes", b"n\ry\r", b"y\r", 0, term)
