@@ -8,10 +8,20 @@ type State = no_edits | saved | unsaved(text: Text)
 
 pub type Backup { path: Path, state: State }
 
-pub fn Backup.new() -> Backup {
+pub fn Backup.new() -> Backup { Backup { path: new_path(), state: :no_edits } }
+
+fn new_path() -> Path {
   // Others may share the folder, so the name mustn't be one that they could guess.
   name = "block-review-{uuid.v4(Random.bytes(16))}.txt"
-  Backup { path: "{io.temp_folder()}/{name}", state: :no_edits }
+  "{io.temp_folder()}/{name}"
+}
+
+// Gives the file of an editor that ended badly a name like a copy's, and returns where it now is.
+// It doesn't replace the run's own copy, since the editor may have stopped halfway through a save.
+pub fn rescue(left: Path) -> Path {
+  path = new_path()
+  io.rename_new(left, path, durable: false) catch _ { return left }
+  path
 }
 
 // A failure doesn't end the run, since the table itself may still be written.

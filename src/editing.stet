@@ -1,6 +1,7 @@
 // Opens a table in the engineer's editor, again and again until it passes.
 import exec
 import io
+import sockets
 import user
 import ./backup { Backup }
 import ./draft { Draft }
@@ -17,10 +18,9 @@ pub fn edit_until_it_passes(known: Grid, take start: Draft, edit edits: Backup) 
 
   var table = start, findings = review.check(known, table)
   loop {
-    saved = draft.read(open_editor(review.for_editor(known, table, findings)))
-    if saved.lines.all(line => rows.read_line(line) is :remark) { fail Stop.abandoned }
+    saved = edit_once(review.for_editor(known, table, findings), table, edit edits)
+    if has_no_rows(saved) { fail Stop.abandoned }
     is_unchanged = saved == table
-    if not is_unchanged { edits.keep(saved) }
     table = saved
     findings = review.check(known, table)
     if findings.is_empty() { return table }
@@ -34,8 +34,24 @@ pub fn edit_until_it_passes(known: Grid, take start: Draft, edit edits: Backup) 
   }
 }
 
+fn has_no_rows(table: Draft) -> Bool { table.lines.all(line => rows.read_line(line) is :remark) }
+
+// Opens `text`, which shows `table`, and keeps a copy of any changes. A lost terminal or a request
+// to stop closes the editor, and ends the run once what it saved is safe.
+fn edit_once(text: Str, table: Draft, edit edits: Backup) -> Draft {
+  (edited, signal) = sockets.until_signal([:hup, :term], 5s, () => {
+    saved = draft.read(open_editor(text))
+    if saved != table and not has_no_rows(saved) { as_cleanup(() => edits.keep(saved)) }
+    saved
+  })
+
+  if signal is not none { fail Stop.broke("the run was interrupted") }
+  edited
+}
+
 fn open_editor(text: Str) -> Text {
-  outcome = user.any_editor(text, io.temp_folder(), ".txt") catch e {
+  // A kill leaves the editor's file where it is, so its name has to say whose it is.
+  outcome = user.any_editor(text, io.temp_folder(), ".block-review.txt") catch e {
     fail Stop.broke("can't pass the table to the editor: {e.unquoted()}")
   }
 
@@ -43,8 +59,10 @@ fn open_editor(text: Str) -> Text {
     :saved(edited) => edited
     :no_editor => fail Stop.no_editor
     :failed(status) => fail Stop.broke("the editor {describe(status)}")
-    :draft_left(path, status) =>
+    :draft_left(left, status) => {
+      path = as_cleanup(() => backup.rescue(left))
       fail Stop.broke("the editor {describe(status)}, and what it last saved is in {path}")
+    }
   }
 }
 
@@ -52,6 +70,7 @@ fn describe(status: exec.ExitStatus) -> Text {
   match status {
     :exited(code) => "exited with code {code}"
     :killed(signal) => "was killed by signal {signal}"
+    :canceled => "was interrupted"
     else => "couldn't be run"
   }
 }

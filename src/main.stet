@@ -38,6 +38,7 @@ claim never uses files except [
   user.any_editor,
   Backup.keep,
   Backup.discard,
+  backup.rescue,
   write_table,
 ]
 

@@ -3,6 +3,7 @@ import server/scenarios {
   CommandResult, becomes_true, main_host, read_file, run_command, start_command, write_file,
 }
 import tasks
+import unix
 import ./samples { good_table }
 
 const inputs = "feeders.csv bands.csv --out table.txt"
@@ -290,10 +291,12 @@ test "what a failing editor saved isn't accepted, or lost" with scenarios {
   })
 }
 
+// Returns the files that README.md says to look for.
 fn backups() -> List<Text> {
   var found = List<Text>()
   main_host().edit_disk(disk => {
-    found = disk.files.keys().filter(path => path.contains("block-review-"))
+    found =
+      disk.files.keys().filter(path => path.contains("block-review") and path.ends_with(".txt"))
   })
 
   found
@@ -309,6 +312,25 @@ test "edits outlast a kill, and are tidied away once the table is written" with 
     } else {
       process.type_text("y\n")
       expect process.wait_for_exit(5s) == 0 and backups().is_empty()
+    }
+  })
+}
+
+test "what's saved in an open editor outlasts a lost terminal or a kill" with scenarios {
+  visits = [Visit { saves: drops_hospital }, Visit { saves: good_table, lingers: true }]
+  with_engineer(visits, () => {
+    process = start_command(inputs, has_terminal: true)
+    wait_for_lingering_editor()
+    signal: unix.SignalKind = each(:hup, :term, :kill)
+    process.signal(signal)
+    expect process.wait_for_exit(10s) is some(code) and code != 0
+    expect read_file("table.txt") is none
+    kept = backups().filter_map(path => read_file(path))
+    expect kept.size == 2 and kept.has(good_table) and kept.has("{drops_hospital}\n")
+    if signal != :kill {
+      expect backups().all(path => path.contains("block-review-"))
+      expect backups()
+        .all(path => process.terminal_output().contains(path.cut_last('/').1 else path))
     }
   })
 }

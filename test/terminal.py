@@ -4,6 +4,7 @@ import os
 import pathlib
 import pty
 import select
+import signal
 import time
 
 PROGRAM = os.environ["PROGRAM"]
@@ -64,6 +65,19 @@ def early_keys_do_not_answer(name, early, answer, exit_code, term):
     assert run.wait_for_exit() == exit_code, name
     assert os.path.exists("table.txt") == (exit_code == 0), name
 
+
+def saved_edits_outlast(name, end, pattern):
+    run = Run(name)
+    end(run)
+    run.wait_for_exit()
+    pathlib.Path("closed").touch()
+    [kept] = run.temp.glob(pattern)
+    assert kept.read_text().endswith("# my edit\n"), name
+    assert not os.path.exists("table.txt"), name
+
+
+saved_edits_outlast("hang-up", lambda run: os.close(run.terminal), "block-review-*.txt")
+saved_edits_outlast("kill", lambda run: os.kill(run.pid, signal.SIGKILL), "*block-review*.txt")
 
 for term in ["xterm", "dumb"]:
     early_keys_do_not_answer(f"{term}-no", b"y\r", b"n\r", 1, term)
