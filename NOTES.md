@@ -44,5 +44,8 @@
   replaced. `--out` can't be the feeder or band file.
 - The written file is the engineer's lines as they were saved, less trailing spaces, below the
   summary.
+- Saving a table with no rows gives up. The copy of the edits then has the table as it was before,
+  with any new comments below it.
+- The editor may end its lines with LF, CR LF or CR. The tool writes LF.
 - The copy of a run's edits is removed once that run writes its table. A file given to `--from`
   is never removed.

@@ -41,12 +41,27 @@ fn has_no_rows(table: Draft) -> Bool { table.lines.all(line => rows.read_line(li
 fn edit_once(text: Str, table: Draft, edit edits: Backup) -> Draft {
   (edited, signal) = sockets.until_signal([:hup, :term], 5s, () => {
     saved = draft.read(open_editor(text))
-    if saved != table and not has_no_rows(saved) { as_cleanup(() => edits.keep(saved)) }
+    if edits_to_keep(table, saved) is some(kept) { as_cleanup(() => edits.keep(kept)) }
     saved
   })
 
   if signal is not none { fail Stop.broke("the run was interrupted") }
   edited
+}
+
+// Deleting every row gives up, and mustn't wipe out the copy of the earlier edits. But new comments
+// are edits too, and may be the rows themselves, commented out.
+fn edits_to_keep(table: Draft, saved: Draft) -> Draft? {
+  if saved == table { return none }
+  if not has_no_rows(saved) { return saved }
+  earlier = Set.of(table.lines)
+  comments = saved.lines.filter(line => not line.is_empty() and not earlier.has(line))
+  if comments.is_empty() { none } else { draft.read((table.lines + comments).join("\n")) }
+}
+
+// An editor may end its lines with CR alone, and they would all be read as one comment.
+fn with_line_feeds(text: Str) -> Text {
+  if text.has('\n') { text } else { text.replace("\r", "\n") }
 }
 
 fn open_editor(text: Str) -> Text {
@@ -56,7 +71,7 @@ fn open_editor(text: Str) -> Text {
   }
 
   match take outcome {
-    :saved(edited) => edited
+    :saved(edited) => with_line_feeds(edited)
     :no_editor => fail Stop.no_editor
     :failed(status) => fail Stop.broke("the editor {describe(status)}")
     :draft_left(left, status) => {

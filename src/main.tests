@@ -127,10 +127,13 @@ test "an editor that changes nothing isn't started forever" with scenarios {
 }
 
 test "deleting every row gives up" with scenarios {
-  with_engineer([Visit { saves: each("", "#> Title\n# mine\n\n") }], () => {
-    expect run_command(inputs)
-      == CommandResult { exit_code: 1, stderr: "block-review: nothing was written\n" }
-  })
+  with_engineer(
+    [Visit { saves: each("", "#> Title\n# feeder   block  stage  load MW\n\n") }],
+    () => {
+      expect run_command(inputs)
+        == CommandResult { exit_code: 1, stderr: "block-review: nothing was written\n" }
+    },
+  )
 }
 
 test "an editor that fails stops the run" with scenarios {
@@ -269,6 +272,23 @@ test "edits can be resumed, however the editing ended" with scenarios {
     kept = backup_named_in(run_command(inputs).stderr)
     expect run_command("{inputs} --from {kept}", input: "y\n") == accepted
     expect shown(2) == shown(1)
+  })
+}
+
+test "comments that are saved while giving up are kept, below the earlier table" with scenarios {
+  (saved, comment) = each(("#> Title\n# mine\n\n", "# mine"), ("# Quay B1 1 10", "# Quay B1 1 10"))
+  with_engineer([Visit { saves: drops_hospital }, Visit { saves: saved }], () => {
+    run = run_command(inputs)
+    expect run.exit_code == 1 and run.stderr.starts_with("block-review: nothing was written\n")
+    expect read_file(backup_named_in(run.stderr)) == "{drops_hospital}\n{comment}\n"
+  })
+}
+
+test "a table that's saved with any kind of line ending is read" with scenarios {
+  saved = "#> Title\n{good_table}\n".replace("\n", each("\n", "\r\n", "\r"))
+  with_engineer([Visit { saves: saved }], () => {
+    expect run_command(inputs, input: "y\n") == accepted
+    expect read_file("table.txt")?.ends_with("#>\n{good_table}\n") == true
   })
 }
 
