@@ -12,6 +12,10 @@ pub type Share = Percent where 0 <= it <= 100
 
 const whole: Percent = 100
 
+// This stands where bytes that weren't UTF-8 have been replaced, as they are in what an editor
+// saves.
+pub const lost_character = "\u{fffd}"
+
 pub data Feeder { load: Load, is_essential: Bool }
 
 // The share of system load that a stage has to shed. Both ends are inside the band.
@@ -68,6 +72,10 @@ pub fn read_feeders(text: Str) -> Map<Text, Feeder> {
 
     if name.char_list().any(char => char.is_unsafe_to_print()) {
       fail bad_line(line, "the name has a control character")
+    }
+
+    if name.contains(lost_character) {
+      fail bad_line(line, "the name has U+FFFD, which stands for a character that was lost")
     }
 
     if feeders.has(name) { fail bad_line(line, "{name} is listed twice") }

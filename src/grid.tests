@@ -25,6 +25,8 @@ test "refuses a feeder that's unclear, or that a table couldn't name" {
   expect feeders_error(" ,1,no") == "line 2: the feeder has no name"
   expect feeders_error("#1,1,no") == "line 2: a name can't start with #, as comments do"
   expect feeders_error("A\u{1b}[2J,1,no") == "line 2: the name has a control character"
+  expect feeders_error("Ren\u{fffd},1,no")
+    == "line 2: the name has U+FFFD, which stands for a character that was lost"
   expect feeders_error("A,{each("", "-1", "1.0001", "lots", "10000000.001")},no")
     == "line 2: load_mw must be a number from 0 to 10,000,000, with at most 3 decimals"
 }

@@ -181,6 +181,19 @@ test "the file has the summary and the engineer's lines, and none of the old com
   })
 }
 
+test "a line that's saved in Latin-1 is reported, and isn't written with a character lost"
+    with scenarios {
+  in_utf8 = "# checked with René\n{good_table}"
+  with_engineer([Visit {}, Visit { saves: in_utf8 }], () => {
+    in_latin1: List<u8> = concat(["# checked with Ren", [u8(0xe9)], "\n{good_table}"])
+    write_file("visits/0.text", in_latin1)
+    expect run_command(inputs, input: "y\n") == accepted
+    expect shown(1)
+      .contains("\n# checked with Ren\u{fffd}\n#> ^ a character here wasn't saved as UTF-8")
+    expect read_file("table.txt")?.ends_with("#>\n{in_utf8}\n") == true
+  })
+}
+
 test "nothing is written without a yes" with scenarios {
   with_engineer([Visit {}], () => {
     expect run_command(inputs, input: each("", "\n", "no\n", "yep\n")).exit_code == 1

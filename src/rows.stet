@@ -11,7 +11,7 @@ pub data Place { block: Text, stage: Stage }
 // A feeder with no place is never dropped.
 pub data Row { feeder: Text, place: Place?, load: Load }
 
-pub type Unreadable = too_few_columns | bad_load | bad_stage | half_placed
+pub type Unreadable = lost_character | too_few_columns | bad_load | bad_stage | half_placed
 
 pub type Line = row(Row) | remark | unreadable(Unreadable)  // A remark is a comment or a blank.
 
@@ -19,6 +19,7 @@ const no_place = "-"
 
 // Only a whole line can be a comment, since feeders often have names such as "Mill Road #2".
 pub fn read_line(line: Str) -> Line {
+  if line.contains(grid.lost_character) { return :unreadable(:lost_character) }
   if line.is_blank() or line.trim_start().starts_with("#") { return :remark }
   :row(read_row(line) catch reason { return :unreadable(reason) })
 }
@@ -43,6 +44,8 @@ fn read_place(block: Str, stage_text: Str) -> Place? {
 
 pub fn Unreadable.message(self) -> Text {
   match self {
+    :lost_character =>
+      "a character here wasn't saved as UTF-8, and is lost; retype it, and save as UTF-8"
     :too_few_columns => "expected a feeder, a block, a stage and a load"
     :bad_load => "the last column is the load in MW, and {grid.load_format()}"
     :bad_stage => "the column before the load is the stage, and must be - or a whole number from 1"

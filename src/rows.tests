@@ -9,6 +9,7 @@ test "comments and blank lines aren't rows" {
 }
 
 test "says why a line can't be read" {
+  expect read_line(each("# Ren\u{fffd}", "Quay B\u{fffd} 1 4")) == :unreadable(:lost_character)
   expect read_line(each("Quay", "Quay B1 4")) == :unreadable(:too_few_columns)
   expect read_line(each("Quay B1 1 -4", "Quay B1 1 4 MW", "Quay B1 1 4 # moved"))
     == :unreadable(:bad_load)
