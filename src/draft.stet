@@ -1,5 +1,6 @@
 // The engineer's own text, and the comments that the tool adds to it and strips from it.
 import printf
+import ./rows
 
 // The tool's comments start with this. The engineer's start with a plain #, and are kept.
 pub const marker = "#>"
@@ -17,9 +18,20 @@ pub data Annotations { title: Text, top: List<Text> = [], under: Map<Size, List<
 spec fn is_whole_line(line: [u8]) -> Bool { not line.has('\n') and line.last() != '\r' }
 
 // An editor may have indented the line.
-fn is_annotation(line: Str) -> Bool { line.trim_start().starts_with(marker) }
+fn is_annotation(line: Str) -> Bool {
+  // So stripping these lines never takes a row away.
+  claim if result { rows.is_remark(line) }
 
-pub fn read(text: Str) -> Draft { Draft { lines: stripped(text.lines()) } }
+  line.trim_start().starts_with(marker)
+}
+
+pub fn read(text: Str) -> Draft {
+  claim result.lines == text.lines()
+    .filter(line => not line.trim_start().starts_with("#>"))
+    .map(line => Text(line.trim_end()))
+
+  Draft { lines: stripped(text.lines()) }
+}
 
 fn stripped(lines: [Str]) -> List<Text> {
   lines.filter(line => not is_annotation(line)).map(line => Text(line.trim_end()))

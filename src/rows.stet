@@ -3,7 +3,7 @@
 //     Mill Road  B1  1  20.000
 //     Hospital   -   -  70.000
 import unicode
-import ./grid { Load }
+import ./grid { Load, Megawatts }
 
 pub type Stage = Int where it >= 1
 pub data Place { block: Text, stage: Stage }
@@ -18,7 +18,32 @@ pub type Line = row(Row) | remark | unreadable(Unreadable)  // A remark is a com
 const no_place = "-"
 
 // Only a whole line can be a comment, since feeders often have names such as "Mill Road #2".
+pub spec fn is_remark(line: Str) -> Bool {
+  line.is_blank() or line.bytes.first_where(byte => not byte.is_space()) == '#'
+}
+
+// The words are the row's feeder, and then its block, its stage and its load.
+pub spec fn spells(words: [Str], row: Row) -> Bool {
+  if words.size < 4 { return false }
+  (block, stage, load) = (words[words.size - 3], words[words.size - 2], words[words.size - 1])
+  row.feeder.bytes == words[..words.size - 3].map(word => word.bytes).join(" ")
+    and Megawatts.read(load) == row.load
+    and match row.place {
+      some(place) => block != "-" and place.block == block and stage.parse_digits(10) == place.stage
+      none => block == "-" and stage == "-"
+    }
+}
+
 pub fn read_line(line: Str) -> Line {
+  spec is_intact = not line.contains("\u{fffd}")
+  claim (result is :remark) == (is_intact and is_remark(line))
+
+  // A line is read as a row if it spells that row, and never as any other.
+  claim every row: Row {
+    (result == :row(row))
+      == (is_intact and not is_remark(line) and spells(line.words().list(), row))
+  }
+
   if line.contains(grid.lost_character) { return :unreadable(:lost_character) }
   if line.is_blank() or line.trim_start().starts_with("#") { return :remark }
   :row(read_row(line) catch reason { return :unreadable(reason) })
@@ -26,6 +51,11 @@ pub fn read_line(line: Str) -> Line {
 
 // Columns are counted from the right, so that a feeder's name can have spaces in it.
 fn read_row(line: Str) -> Row {
+  claim if succeeds { spells(line.words().list(), result) }
+  claim every row: Row {
+    if spells(line.words().list(), row) { succeeds and result == row }
+  }
+
   words = line.words().list()
   if words.size < 4 { fail Unreadable.too_few_columns }
   name_size = words.size - 3
