@@ -1,6 +1,6 @@
 // What the tool knows about the power system: its feeders, and each stage's target band. A table is
 // judged against these, and can't change them.
-import csv
+import ./sheet { BadInput, Sheet }
 
 // The limit is more than the whole world's load. It's only here to keep the arithmetic in range.
 pub const max_megawatts = 10_000_000
@@ -30,10 +30,9 @@ pub type Grid {
   claim @system_load.units == @feeders.values().sum(feeder => feeder.load.units)
   claim @system_load > 0
 
-// A feeder file or a band file that can't be used.
-pub data BadInput { message: Text }
-
 pub fn Grid.new(take feeders: Map<Text, Feeder>, take bands: List<Band>) -> Grid {
+  claim if succeeds { identical(result.feeders, feeders) and result.bands == bands }
+
   total = feeders.values().sum(feeder => feeder.load.units)
   if total == 0 {
     fail BadInput { message: "the feeders have no load to shed" }
@@ -54,38 +53,46 @@ pub fn Grid.most_load(self, band: Band) -> Megawatts {
   Megawatts.units(@system_load.units * band.high.units / whole.units)
 }
 
-data FeederRecord { feeder: Text, load_mw: Text, essential: Text }
-data BandRecord { stage: Text, min_percent: Text, max_percent: Text }
-FeederRecord is csv.Csv
-BandRecord is csv.Csv
+// The record has this feeder's name and load, and says whether it's essential.
+spec fn gives_feeder(file: Sheet, index: Size, name: Text, feeder: Feeder) -> Bool {
+  index < file.records.size
+    and file.cell(index, "feeder") returns spelled
+    and name == spelled.words().list().join(" ")
+    and file.cell(index, "load_mw") returns load
+    and Megawatts.read(load) == feeder.load
+    and file.cell(index, "essential") returns answer
+    and answer.lower_ascii() == if feeder.is_essential { "yes" } else { "no" }
+}
 
 // Reads a CSV file with the columns feeder, load_mw and essential.
 pub fn read_feeders(text: Str) -> Map<Text, Feeder> {
+  // There's a feeder for each record, and no other.
+  claim if succeeds {
+    sheet.read(text) returns file
+      and result.size == file.records.size
+      and every index, entry in result.entry_list() {
+        gives_feeder(file, index, entry.key, entry.value)
+      }
+  }
+
+  file = sheet.read(text)
   var feeders = Map<Text, Feeder>()
-  for (line, record) in read_records<FeederRecord>(text) {
-    // A table's columns are separated by spaces, so it can't tell one space in a name from two.
-    name = record.feeder.words().list().join(" ")
-    if name.is_empty() { fail bad_line(line, "the feeder has no name") }
-    if name.starts_with("#") {
-      fail bad_line(line, "a name can't start with #, as comments do")
+  for index in 0..file.records.size {
+    invariant feeders.size == index
+    invariant every at, entry in feeders.entry_list() {
+      gives_feeder(file, at, entry.key, entry.value)
     }
 
-    if name.char_list().any(char => char.is_unsafe_to_print()) {
-      fail bad_line(line, "the name has a control character")
-    }
-
-    if name.contains(lost_character) {
-      fail bad_line(line, "the name has U+FFFD, which stands for a character that was lost")
-    }
-
-    if feeders.has(name) { fail bad_line(line, "{name} is listed twice") }
-    load = read_load(record.load_mw) else fail bad_line(line, "load_mw {load_format()}")
+    name = read_name(file, index)
+    if feeders.has(name) { fail file.refusal(index, "{name} is listed twice") }
+    load = read_load(file.cell(index, "load_mw"))
+      else fail file.refusal(index, "load_mw {load_format()}")
 
     // A blank doesn't mean "no", or an oversight could drop a hospital.
-    is_essential = match record.essential.lower_ascii() {
+    is_essential = match file.cell(index, "essential").lower_ascii() {
       "yes" => true
       "no" => false
-      else => fail bad_line(line, "essential must be yes or no")
+      else => fail file.refusal(index, "essential must be yes or no")
     }
 
     feeders[name] = Feeder { load, is_essential }
@@ -94,15 +101,63 @@ pub fn read_feeders(text: Str) -> Map<Text, Feeder> {
   feeders
 }
 
+fn read_name(file: Sheet, index: Size) -> Text {
+  require index < file.records.size
+
+  // A table's columns are separated by spaces, so it can't tell one space in a name from two.
+  name = file.cell(index, "feeder").words().list().join(" ")
+  if name.is_empty() { fail file.refusal(index, "the feeder has no name") }
+  if name.starts_with("#") {
+    fail file.refusal(index, "a name can't start with #, as comments do")
+  }
+
+  if name.char_list().any(char => char.is_unsafe_to_print()) {
+    fail file.refusal(index, "the name has a control character")
+  }
+
+  if name.contains(lost_character) {
+    fail file.refusal(index, "the name has U+FFFD, which stands for a character that was lost")
+  }
+
+  name
+}
+
+// The record is the one for stage `index + 1`, and has this band.
+spec fn gives_band(file: Sheet, index: Size, band: Band) -> Bool {
+  index < file.records.size
+    and file.cell(index, "stage") returns stage
+    and stage.to_int() == index + 1
+    and file.cell(index, "min_percent") returns low
+    and Percent.read(low) == band.low
+    and file.cell(index, "max_percent") returns high
+    and Percent.read(high) == band.high
+}
+
 // Reads a CSV file with the columns stage, min_percent and max_percent.
 pub fn read_bands(text: Str) -> List<Band> {
+  // There's a band for each record, and no other.
+  claim if succeeds {
+    sheet.read(text) returns file
+      and result.size == file.records.size
+      and every index, band in result { gives_band(file, index, band) }
+  }
+
+  file = sheet.read(text)
   var bands = List<Band>()
-  for (line, record) in read_records<BandRecord>(text) {
-    stage = bands.size + 1
-    if record.stage.to_int() != stage { fail bad_line(line, "expected stage {stage}") }
-    (some(low), some(high)) = (read_share(record.min_percent), read_share(record.max_percent))
-      else fail bad_line(line, "a percentage must be from 0 to 100, with at most 2 decimals")
-    if low > high { fail bad_line(line, "min_percent is above max_percent") }
+  for index in 0..file.records.size {
+    invariant bands.size == index
+    invariant every at, band in bands { gives_band(file, at, band) }
+
+    stage = index + 1
+    if file.cell(index, "stage").to_int() != stage {
+      fail file.refusal(index, "expected stage {stage}")
+    }
+
+    (some(low), some(high)) = (
+      read_share(file.cell(index, "min_percent")),
+      read_share(file.cell(index, "max_percent")),
+    ) else fail file.refusal(index, "a percentage must be from 0 to 100, with at most 2 decimals")
+    if low > high { fail file.refusal(index, "min_percent is above max_percent") }
     bands.push(Band { low, high })
   }
 
@@ -118,21 +173,3 @@ pub fn load_format() -> Text {
 }
 
 fn read_share(text: Str) -> Share? { Share.of(try Percent.read(text)) }
-
-// Returns each record after the header, with the number of its line.
-fn read_records<T: csv.Csv + Owned>(text: Str) -> List<(Int, T)> {
-  var records = List<(Int, T)>()
-  {
-    var reader = csv.named_reader(text, ',')
-    reader.rename_columns(name => name.trim().lower_ascii())
-    while reader.next() {
-      records.push((reader.line, reader.decode<T>(csv.RecordOptions { trim_cells: true })))
-    }
-  } catch e {
-    fail BadInput { message: "{e}" }
-  }
-
-  records
-}
-
-fn bad_line(line: Int, reason: Str) -> BadInput { BadInput { message: "line {line}: {reason}" } }

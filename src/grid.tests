@@ -1,3 +1,5 @@
+import csv
+
 fn feeders_error(rows: Str) -> Text {
   _ = read_feeders("feeder,load_mw,essential\n{rows}") catch e { return e.message }
   "no error"
@@ -17,6 +19,31 @@ test "reads feeders as a spreadsheet exports them" {
     ("Hospital", Feeder { load: 2.5, is_essential: true }),
     ("Mill Road, #2", Feeder { load: 0, is_essential: false }),
   ])
+}
+
+test "any valid feeder file is accepted, with its columns in any order" (
+  listed: List<Feeder>,
+  note: Text,
+  is_reversed: Bool,
+) {
+  var expected = Map<Text, Feeder>()
+  var records: List<List<Text>> = [["feeder", "note", "load_mw", "essential"]]
+  for index, feeder in listed {
+    expected["Lane, #{index}"] = feeder
+    records.push([
+      "Lane, #{index}",
+      note,
+      "{feeder.load}",
+      if feeder.is_essential { "yes" } else { "no" },
+    ])
+  }
+
+  var file = csv.Writer.for_programs(',')
+  for record in records {
+    file.write_row(if is_reversed { record.reversed() } else { record })
+  }
+
+  expect read_feeders(file.take_text()) == expected
 }
 
 test "refuses a feeder that's unclear, or that a table couldn't name" {

@@ -11,6 +11,7 @@ import ./proposal
 import ./questions
 import ./review
 import ./rows
+import ./sheet
 
 // Reviews a table of load-shedding blocks.
 data Options {
@@ -50,11 +51,11 @@ fn read_input(file: cli.File) -> Text {
 }
 
 fn read_grid(options: Options) -> Grid {
-  bands = grid.read_bands(read_input(options.bands)) catch grid.BadInput(e) {
+  bands = grid.read_bands(read_input(options.bands)) catch sheet.BadInput(e) {
     fail Refusal { message: "{options.bands.text()}: {e.message}" }
   }
 
-  Grid.new(grid.read_feeders(read_input(options.feeders)), bands) catch grid.BadInput(e) {
+  Grid.new(grid.read_feeders(read_input(options.feeders)), bands) catch sheet.BadInput(e) {
     fail Refusal { message: "{options.feeders.text()}: {e.message}" }
   }
 }

@@ -1,0 +1,70 @@
+// A CSV file whose cells are found by the headings of their columns.
+import csv
+
+// A feeder file or a band file that can't be used.
+pub data BadInput { message: Text }
+
+pub type Sheet {
+  text: Str,
+  pub readonly headings: List<Text>,  // These are trimmed, and in lower case.
+  pub readonly records: List<List<Text>>,
+}
+  claim every record in @records { record.size == @headings.size }
+
+const padding = ascii_set(" \t")
+
+// The csv library proves that `csv.rows` gives the cells that the text has. It doesn't for its
+// readers, which know line numbers, so one of those is only used to word a refusal.
+pub fn read(text: Str) -> Sheet {
+  claim if succeeds {
+    csv.rows(text, ',') returns all
+      and result.records == all[min(1, all.size)..]
+      and result.headings == (all.first() else []).map(name => name.trim().lower_ascii())
+  }
+
+  var records = csv.rows(text, ',') catch e { fail BadInput { message: "{e}" } }
+  header = if records.is_empty() { [] } else { records.remove(0) }
+  headings = header.map(name => name.trim().lower_ascii())
+  named = headings.filter(heading => not heading.is_empty())
+  if Set.of(named).size < named.size { fail malformed(text, 0, :duplicate_column) }
+  if records.find_where(record => record.size != headings.size) is some(index) {
+    fail malformed(text, index + 1, :wrong_cell_count)
+  }
+
+  Sheet { text, headings, records }
+}
+
+// Returns a record's cell, without the spaces and tabs around it.
+pub fn Sheet.cell(self, index: Size, heading: Str) -> Str {
+  require index < @records.size
+  claim if succeeds {
+    any column, name in @headings {
+      name == heading and result == @records[index][column].trim_chars(padding)
+    }
+  }
+
+  column = @headings.find_where(name => name == heading) else fail BadInput {
+    message: "{heading}: there's no column with this name, on line {line_of(@text, index + 1)}",
+  }
+
+  @records[index][column].trim_chars(padding)
+}
+
+// Says what's wrong with a record, and on which line of the file it starts.
+pub fn Sheet.refusal(self, index: Size, reason: Str) -> BadInput {
+  BadInput { message: "line {line_of(@text, index + 1)}: {reason}" }
+}
+
+fn malformed(text: Str, row: Int, kind: csv.ErrorKind) -> BadInput {
+  BadInput { message: "{csv.ParseError { line: line_of(text, row), kind }}" }
+}
+
+// Row 0 is the header. Blank lines are skipped, and a quoted cell can span lines.
+fn line_of(text: Str, row: Int) -> Size {
+  var reader = csv.reader(text, ',')
+  for _ in 0..=row {
+    _ = reader.next() catch _ { panic("this text has been read once already") }
+  }
+
+  reader.line
+}
