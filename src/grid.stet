@@ -45,11 +45,15 @@ pub fn Grid.new(take feeders: Map<Text, Feeder>, take bands: List<Band>) -> Grid
 
 // The least load that's inside the band. Rounding up keeps a comparison with it exact.
 pub fn Grid.least_load(self, band: Band) -> Megawatts {
+  claim (result.units - 1) * 10_000 < @system_load.units * band.low.units <= result.units * 10_000
+
   Megawatts.units((@system_load.units * band.low.units).ceil_div(whole.units))
 }
 
 // The most load that's inside the band. Rounding down keeps a comparison with it exact.
 pub fn Grid.most_load(self, band: Band) -> Megawatts {
+  claim result.units * 10_000 <= @system_load.units * band.high.units < (result.units + 1) * 10_000
+
   Megawatts.units(@system_load.units * band.high.units / whole.units)
 }
 

@@ -1,9 +1,9 @@
 // Checks a draft's text, and writes what the engineer and the reviewers see.
-import unicode
 import ./draft { Annotations, Draft }
-import ./grid { Grid, Megawatts, Percent }
+import ./grid { Grid }
 import ./rows { Row }
 import ./rules
+import ./shares
 
 // `line` is the index of the faulty line, or none if the fault is in what the table leaves out.
 pub data Finding { line: Size?, message: Text }
@@ -79,34 +79,4 @@ pub fn for_reviewers(known: Grid, table: Draft) -> Text {
 }
 
 // Returns each stage's share of system load, beside its target.
-pub fn summary(known: Grid, table: Draft) -> Text {
-  listed = rows_in(table.lines)
-  var cells: List<List<Text>> = [["stage", "feeders", "shed MW", "share", "target", "target MW"]]
-  var total_feeders = 0, total_shed: Megawatts = 0
-  for index, band in known.bands {
-    stage = index + 1
-    feeders = listed.count(row => row.place?.stage == stage)
-    shed = rules.shed_load(known, listed, stage)
-    cells.push([
-      "{stage}",
-      "{feeders}",
-      "{shed}",
-      share(known, shed),
-      "{band.low}-{band.high}%",
-      "{known.least_load(band)}-{known.most_load(band)}",
-    ])
-
-    total_feeders += feeders
-    total_shed += shed
-  }
-
-  cells.push(["all", "{total_feeders}", "{total_shed}", share(known, total_shed)])
-  columns = unicode.format_table(cells, List.filled(cells[0].size, unicode.Align.right))
-  "System load is {known.system_load} MW.\n{columns}"
-}
-
-fn share(known: Grid, shed: Megawatts) -> Text {
-  percent = Percent.from_ratio(shed.units * 100, known.system_load.units, :half_up)
-    else panic("system load is positive, and a row sheds no more than all of it")
-  "{percent}%"
-}
+pub fn summary(known: Grid, table: Draft) -> Text { shares.summary(known, rows_in(table.lines)) }
