@@ -1,5 +1,7 @@
 // The rules that a table has to pass. Each has a spec function, which states it, and a function
 // that finds where it's broken, which is proved to find nothing exactly when the rule holds.
+part faults
+
 import ./grid { Band, Grid, Load, Megawatts }
 import ./rows { Row, Stage }
 
@@ -31,6 +33,12 @@ pub spec fn is_acceptable(grid: Grid, rows: [Row]) -> Bool {
 // Checks the whole table, and returns all that's wrong with it.
 pub fn find_faults(grid: Grid, rows: [Row]) -> List<Fault> {
   claim result.is_empty() == is_acceptable(grid, rows)
+  claim are_real(grid, rows, result)
+  claim every at in 0..rows.size {
+    if is_faulty(grid, rows, at) { marks(result, at) }
+  }
+
+  claim reports_missing_feeders(grid, rows, result) and reports_empty_stages(grid, rows, result)
 
   listing_faults(grid, rows)
     + load_faults(grid, rows)
@@ -72,10 +80,20 @@ pub spec fn lists_every_feeder_once(grid: Grid, rows: [Row]) -> Bool {
 
 fn listing_faults(grid: Grid, rows: [Row]) -> List<Fault> {
   claim result.is_empty() == lists_every_feeder_once(grid, rows)
+  claim are_real(grid, rows, result)
+  claim every at in 0..rows.size {
+    if is_repeated(grid, rows, at) { marks(result, at) }
+  }
+
+  claim reports_missing_feeders(grid, rows, result)
 
   listings = rows_by_feeder(rows)
   var faults = List<Fault>()
   for name, feeder in grid.feeders {
+    invariant every at, row in rows {
+      if is_repeated(grid, rows, at) and not _rest.has(row.feeder) { marks(faults, at) }
+    }
+
     found = listings.get(name) else {
       faults.push(Fault { row: none, problem: :missing(name, feeder.load) })
       continue
@@ -98,6 +116,12 @@ fn rows_by_feeder(rows: [Row]) -> Map<Text, List<Size>> {
     }
   }
 
+  claim every name, found in result {
+    every at in found { at < rows.size and rows[at].feeder == name }
+  }
+
+  claim every at, row in rows { result.get(row.feeder) is some(found) and found.has(at) }
+
   var listings = Map<Text, List<Size>>()
   for at, row in rows { listings.get_or_insert(row.feeder, []).push(at) }
   listings
@@ -111,6 +135,10 @@ pub spec fn has_only_known_loads(grid: Grid, rows: [Row]) -> Bool {
 
 fn load_faults(grid: Grid, rows: [Row]) -> List<Fault> {
   claim result.is_empty() == has_only_known_loads(grid, rows)
+  claim are_real(grid, rows, result)
+  claim every at in 0..rows.size {
+    if has_unknown_load(grid, rows, at) { marks(result, at) }
+  }
 
   var faults = List<Fault>()
   for at, row in rows {
@@ -133,6 +161,10 @@ pub spec fn spares_essential_feeders(grid: Grid, rows: [Row]) -> Bool {
 
 fn essential_faults(grid: Grid, rows: [Row]) -> List<Fault> {
   claim result.is_empty() == spares_essential_feeders(grid, rows)
+  claim are_real(grid, rows, result)
+  claim every at in 0..rows.size {
+    if drops_essential(grid, rows, at) { marks(result, at) }
+  }
 
   var faults = List<Fault>()
   for at, row in rows {
@@ -158,6 +190,10 @@ pub spec fn skips_no_stage(rows: [Row]) -> Bool {
 
 fn numbering_faults(rows: [Row]) -> List<Fault> {
   claim result.is_empty() == skips_no_stage(rows)
+  claim every grid: Grid { are_real(grid, rows, result) }
+  claim every at in 0..rows.size {
+    if follows_gap(rows, at) { marks(result, at) }
+  }
 
   unused = first_unused_stage(rows)
   var faults = List<Fault>()
@@ -199,13 +235,25 @@ pub spec fn has_one_stage_per_block(rows: [Row]) -> Bool {
 
 fn block_faults(rows: [Row]) -> List<Fault> {
   claim result.is_empty() == has_one_stage_per_block(rows)
+  claim every grid: Grid { are_real(grid, rows, result) }
+  claim every at in 0..rows.size {
+    if splits_block(rows, at) { marks(result, at) }
+  }
 
   var first_stages = Map<Text, Stage>(), faults = List<Fault>()
   for at, row in rows {
     invariant every block, stage in first_stages {
       any i in 0..at {
-        rows[i].place is some(seen) and seen.block == block and seen.stage == stage
+        opens_block(rows, i, block) and rows[i].place?.stage == stage
       }
+    }
+
+    invariant every i in 0..at {
+      if rows[i].place is some(seen) { first_stages.has(seen.block) }
+    }
+
+    invariant every i in 0..at {
+      if splits_block(rows, i) { marks(faults, i) }
     }
 
     invariant if faults.is_empty() {
@@ -234,6 +282,10 @@ pub spec fn has_band_for_every_stage(grid: Grid, rows: [Row]) -> Bool {
 
 fn extra_stage_faults(grid: Grid, rows: [Row]) -> List<Fault> {
   claim result.is_empty() == has_band_for_every_stage(grid, rows)
+  claim are_real(grid, rows, result)
+  claim every at in 0..rows.size {
+    if lacks_band(grid, rows, at) { marks(result, at) }
+  }
 
   var faults = List<Fault>()
   for at, row in rows {
@@ -269,6 +321,12 @@ pub spec fn meets_every_band(grid: Grid, rows: [Row]) -> Bool {
 // A stage's load isn't any one line's fault, so it's reported once, at the stage's first row.
 fn band_faults(grid: Grid, rows: [Row]) -> List<Fault> {
   claim result.is_empty() == meets_every_band(grid, rows)
+  claim are_real(grid, rows, result)
+  claim every at in 0..rows.size {
+    if opens_missed_stage(grid, rows, at) { marks(result, at) }
+  }
+
+  claim reports_empty_stages(grid, rows, result)
 
   var faults = List<Fault>()
   for index, band in grid.bands {
