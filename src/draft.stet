@@ -25,6 +25,8 @@ fn is_annotation(line: Str) -> Bool {
   line.trim_start().starts_with(marker)
 }
 
+pub spec fn lines_of(text: Str) -> [Text] { text.lines().map(line => Text(line)) }
+
 pub fn read(text: Str) -> Draft {
   claim result.lines == text.lines()
     .filter(line => not line.trim_start().starts_with("#>"))
@@ -37,32 +39,132 @@ fn stripped(lines: [Str]) -> List<Text> {
   lines.filter(line => not is_annotation(line)).map(line => Text(line.trim_end()))
 }
 
+// The line is the tool's comment with this text, unless that has a control character to replace.
+pub spec fn says(line: Str, comment: Str) -> Bool {
+  if comment.is_empty() { return line == "#>" }
+  line.bytes == "#> ".bytes + comment.bytes or has_control_char(comment) and line.starts_with("#> ")
+}
+
+spec fn has_control_char(text: Str) -> Bool {
+  text.size <= Size.max_items() and text.chars.remaining().any(char => char.is_unsafe_to_print())
+}
+
+spec fn own_lines(lines: [Text]) -> Int { lines.count(line => not is_annotation(line)) }
+
+// The comment is among the lines, with this many of the engineer's own above it.
+pub spec fn has_comment(lines: [Text], comment: Str, lines_above: Int) -> Bool {
+  any at, line in lines {
+    says(line, comment) and own_lines(lines[..at]) == lines_above
+  }
+}
+
+// The lines start with the title, and then the comments for the top.
+spec fn has_heading(lines: [Text], annotations: Annotations) -> Bool {
+  lines.size > annotations.top.size
+    and says(lines[0], annotations.title)
+    and every at, comment in annotations.top { says(lines[at + 1], comment) }
+}
+
+// Each of the first `count` of the engineer's lines has its comments under it.
+spec fn has_comments(lines: [Text], under: Map<Size, List<Text>>, count: Int) -> Bool {
+  every index, comments in under {
+    if index < count {
+      every comment in comments { has_comment(lines, "^ {comment}", index + 1) }
+    }
+  }
+}
+
 pub fn Draft.annotated(self, annotations: Annotations) -> Text {
   // The next read strips all that's added here, and nothing else.
   claim read(result).lines == @lines
+  claim has_heading(lines_of(result), annotations)
+  claim every comment in annotations.top { has_comment(lines_of(result), comment, 0) }
+  claim has_comments(lines_of(result), annotations.under, @lines.size)
 
-  join_lines(@annotated_lines(annotations))
+  lines = @annotated_lines(annotations)
+  text = join_lines(lines)
+  prove lines_of(text) == lines
+  proof heading_is_on_top(lines, annotations)
+  text
 }
 
 fn Draft.annotated_lines(self, annotations: Annotations) -> List<Text> {
   claim result.filter(line => not is_annotation(line)) == @lines
   claim every line in result { is_whole_line(line.bytes) }
   claim result.size > 0 and result[0].starts_with(marker)
+  claim has_heading(result, annotations) and has_comments(result, annotations.under, @lines.size)
 
-  var lines: List<Text> = [annotation(annotations.title)]
-  for comment in annotations.top { lines.push(annotation(comment)) }
+  var lines = heading(annotations)
   for index, line in @lines {
+    invariant lines.filter(each => not is_annotation(each)) == @lines[..index]
+    invariant every each in lines { is_whole_line(each.bytes) }
+    invariant lines.size > 0 and lines[0].starts_with(marker)
+    invariant has_heading(lines, annotations)
+    invariant has_comments(lines, annotations.under, index)
+
+    spec before = lines
     lines.push(line)
-    comments = annotations.under.get(index) else continue
-    for comment in comments { lines.push(annotation("^ {comment}")) }
+    if annotations.under.get(index) is some(comments) { add_comments(edit lines, comments) }
+    proof comments_stay(before, lines, annotations.under, index)
   }
 
   lines
 }
 
+fn heading(annotations: Annotations) -> List<Text> {
+  claim has_heading(result, annotations) and result[0].starts_with(marker)
+  claim every line in result { is_whole_line(line.bytes) and is_annotation(line) }
+
+  var lines: List<Text> = [annotation(annotations.title)]
+  for comment in annotations.top { lines.push(annotation(comment)) }
+  lines
+}
+
+fn add_comments(edit lines: List<Text>, comments: [Text]) {
+  claim (old lines).is_prefix_of(lines)
+  claim every line in lines[(old lines).size..] {
+    is_whole_line(line.bytes) and is_annotation(line)
+  }
+
+  claim every comment in comments { has_comment(lines, "^ {comment}", own_lines(old lines)) }
+
+  for done, comment in comments {
+    invariant lines.size == (old lines).size + done and (old lines).is_prefix_of(lines)
+    invariant every line in lines[(old lines).size..] {
+      is_whole_line(line.bytes) and is_annotation(line)
+    }
+
+    invariant own_lines(lines) == own_lines(old lines)
+    invariant every at in 0..done {
+      says(lines[(old lines).size + at], "^ {comments[at]}")
+        and own_lines(lines[..(old lines).size + at]) == own_lines(old lines)
+    }
+
+    lines.push(annotation("^ {comment}"))
+  }
+}
+
+proof fn heading_is_on_top(lines: [Text], annotations: Annotations) {
+  require has_heading(lines, annotations)
+  claim every comment in annotations.top { has_comment(lines, comment, 0) }
+
+  prove every at in 0..annotations.top.size + 1 { is_annotation(lines[at]) }
+  prove every at, comment in annotations.top {
+    says(lines[at + 1], comment) and own_lines(lines[..at + 1]) == 0
+  }
+}
+
+proof fn comments_stay(before: [Text], after: [Text], under: Map<Size, List<Text>>, count: Int) {
+  require before.is_prefix_of(after), has_comments(before, under, count)
+  claim has_comments(after, under, count)
+
+  prove every at in 0..before.size { after[..at] == before[..at] and after[at] == before[at] }
+}
+
 // A line break in a comment would start a line that isn't one, so control characters are replaced.
 fn annotation(comment: Str) -> Text {
   claim is_whole_line(result.bytes) and is_annotation(result) and result.starts_with(marker)
+  claim says(result, comment)
 
   if comment.is_empty() { marker } else { "{marker} {printf.replace_control_chars(comment)}" }
 }

@@ -15,9 +15,19 @@ pub type Stop = no_editor | abandoned | broke(reason: Text)
 
 pub fn edit_until_it_passes(known: Grid, take start: Draft, edit edits: Backup) -> Draft {
   claim if succeeds { review.passes(known, result.lines) }
+  claim if succeeds { last edit_once returned result }
+
+  // The editor always shows the table as it was last saved, with all that's wrong with it.
+  claim before edit_once(text, table, _) {
+    (if edit_once called { last edit_once returned table } else { table == start })
+      and text == review.for_editor(known, table, review.check(known, table))
+  }
 
   var table = start, findings = review.check(known, table)
   loop {
+    invariant findings == review.check(known, table)
+    invariant if edit_once called { last edit_once returned table } else { table == old start }
+
     saved = edit_once(review.for_editor(known, table, findings), table, edit edits)
     if has_no_rows(saved) { fail Stop.abandoned }
     is_unchanged = saved == table
@@ -39,6 +49,11 @@ fn has_no_rows(table: Draft) -> Bool { table.lines.all(line => rows.read_line(li
 // Opens `text`, which shows `table`, and keeps a copy of any changes. A lost terminal or a request
 // to stop closes the editor, and ends the run once what it saved is safe.
 fn edit_once(text: Str, table: Draft, edit edits: Backup) -> Draft {
+  claim before user.any_editor(shown, _, _) { shown == text }
+  claim if succeeds {
+    last user.any_editor returned :saved(saved) and result == draft.read(with_line_feeds(saved))
+  }
+
   (edited, signal) = sockets.until_signal([:hup, :term], 5s, () => {
     saved = draft.read(open_editor(text))
     if edits_to_keep(table, saved) is some(kept) { as_cleanup(() => edits.keep(kept)) }

@@ -17,16 +17,63 @@ spec fn is_readable(lines: [Text]) -> Bool {
 }
 
 pub fn rows_in(lines: [Text]) -> List<Row> {
-  lines.filter_map(line => if rows.read_line(line) is :row(row) { row } else { none })
+  // The rules see every row, in order, and nothing else.
+  claim result.size == count_rows(lines)
+  claim every at, line in lines {
+    if rows.read_line(line) is :row(row) { result.get(count_rows(lines[..at])) == row }
+  }
+
+  var listed = List<Row>()
+  for done, line in lines {
+    invariant listed.size == count_rows(lines[..done])
+    invariant every at in 0..done {
+      if rows.read_line(lines[at]) is :row(row) { listed.get(count_rows(lines[..at])) == row }
+    }
+
+    if rows.read_line(line) is :row(row) { listed.push(row) }
+  }
+
+  listed
 }
+
+// The line is the one that this row was read from, or there's neither.
+spec fn is_line_of(lines: [Text], line: Size?, row: Size?) -> Bool {
+  at = line else return row is none
+  at < lines.size and rows.read_line(lines[at]) is :row(_) and row == count_rows(lines[..at])
+}
+
+spec fn count_rows(lines: [Text]) -> Int { lines.count(line => rows.read_line(line) is :row(_)) }
 
 // A line that can't be read doesn't stop the others from being checked.
 pub fn check(known: Grid, table: Draft) -> List<Finding> {
   claim result.is_empty() == passes(known, table.lines)
 
+  // Each unreadable line and each fault is found, at its own line, and nothing else is.
+  spec faults = rules.find_faults(known, rows_in(table.lines))
+  claim every index, line in table.lines {
+    if rows.read_line(line) is :unreadable(reason) {
+      result.has(Finding { line: index, message: reason.message() })
+    }
+  }
+
+  claim every fault in faults {
+    any finding in result {
+      is_line_of(table.lines, finding.line, fault.row)
+        and finding.message == fault.problem.message()
+    }
+  }
+
+  claim result.size
+    == faults.size + table.lines.count(line => rows.read_line(line) is :unreadable(_))
+  claim every finding in result {
+    if finding.line is some(index) { index < table.lines.size }
+  }
+
   var findings = List<Finding>(), row_lines = List<Size>()
   for index, line in table.lines {
     invariant findings.is_empty() == is_readable(table.lines[..index])
+    invariant row_lines.size == count_rows(table.lines[..index])
+    invariant every row, at in row_lines { is_line_of(table.lines, at, row) }
 
     match rows.read_line(line) {
       :row(_) => row_lines.push(index)
@@ -50,10 +97,29 @@ const help = """
 
 // Returns the text to open in the editor, with a comment under each faulty line.
 pub fn for_editor(known: Grid, table: Draft, findings: [Finding]) -> Text {
+  proved require every finding in findings {
+    if finding.line is some(index) { index < table.lines.size }
+  }
+
   claim draft.read(result).lines == table.lines
 
+  // Each finding is under its line, or above the table if it has none.
+  claim every finding in findings {
+    match finding.line {
+      some(index) => draft.has_comment(draft.lines_of(result), "^ {finding.message}", index + 1)
+      none => draft.has_comment(draft.lines_of(result), "- {finding.message}", 0)
+    }
+  }
+
   var top = List<Text>(), under = Map<Size, List<Text>>()
-  for finding in findings {
+  for done, finding in findings {
+    invariant every seen in findings[..done] {
+      match seen.line {
+        some(index) => under.get(index) is some(comments) and comments.has(seen.message)
+        none => top.has("- {seen.message}")
+      }
+    }
+
     match finding.line {
       some(line) => under.get_or_insert(line, []).push(finding.message)
       none => top.push("- {finding.message}")
