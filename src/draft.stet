@@ -80,6 +80,9 @@ pub fn Draft.annotated(self, annotations: Annotations) -> Text {
   claim has_heading(lines_of(result), annotations)
   claim every comment in annotations.top { has_comment(lines_of(result), comment, 0) }
   claim has_comments(lines_of(result), annotations.under, @lines.size)
+  claim if annotations.under.is_empty() {
+    lines_of(result).size == 1 + annotations.top.size + @lines.size
+  }
 
   lines = @annotated_lines(annotations)
   text = join_lines(lines)
@@ -93,12 +96,14 @@ fn Draft.annotated_lines(self, annotations: Annotations) -> List<Text> {
   claim every line in result { is_whole_line(line.bytes) }
   claim result.size > 0 and result[0].starts_with(marker)
   claim has_heading(result, annotations) and has_comments(result, annotations.under, @lines.size)
+  claim if annotations.under.is_empty() { result.size == 1 + annotations.top.size + @lines.size }
 
   var lines = heading(annotations)
   for index, line in @lines {
     invariant lines.filter(each => not is_annotation(each)) == @lines[..index]
     invariant every each in lines { is_whole_line(each.bytes) }
     invariant lines.size > 0 and lines[0].starts_with(marker)
+    invariant if annotations.under.is_empty() { lines.size == 1 + annotations.top.size + index }
     invariant has_heading(lines, annotations)
     invariant has_comments(lines, annotations.under, index)
 

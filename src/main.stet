@@ -11,6 +11,7 @@ import ./proposal
 import ./questions
 import ./review
 import ./rows
+import ./shares
 import ./sheet
 
 // Reviews a table of load-shedding blocks.
@@ -25,12 +26,20 @@ Options is cli.Cli {
   feeders as "FEEDERS", bands as "BANDS", out as "-o --out FILE", start as "--from FILE"
 }
 
-// What's written reads back as the table that the engineer approved, and that table passes against
-// the feeders and bands that were read.
-claim before write_table(_, text, _) {
-  last read_grid returned known
-    and last approve(known, table, _, _) returned true
+// What's written is the table that the engineer last saved and then approved, below the summary
+// that they saw. It goes where they agreed to, and passes against the files that they named.
+claim before write_table(path, text, replaces) {
+  last read_grid(options) returned known
+    and (any cli.read<Options>(_, _, _, _, _) returned given { given == options })
+    and last editing.edit_until_it_passes returned table
+    and last approve(known, table, options.out, replaces) returned true
+    and path == options.out.path()
     and draft.read(text).lines == table.lines
+    and review.has_summary(
+      text,
+      shares.summary(known, review.rows_in(table.lines)),
+      table.lines.size,
+    )
     and review.passes(known, table.lines)
 }
 
@@ -51,6 +60,20 @@ fn read_input(file: cli.File) -> Text {
 }
 
 fn read_grid(options: Options) -> Grid {
+  claim if succeeds {
+    any io.read_text(path, _) returned text {
+      path == options.feeders.path()
+        and grid.read_feeders(text) returns feeders
+        and identical(result.feeders, feeders)
+    }
+  }
+
+  claim if succeeds {
+    any io.read_text(path, _) returned text {
+      path == options.bands.path() and grid.read_bands(text) returns bands and result.bands == bands
+    }
+  }
+
   bands = grid.read_bands(read_input(options.bands)) catch sheet.BadInput(e) {
     fail Refusal { message: "{options.bands.text()}: {e.message}" }
   }
@@ -84,7 +107,14 @@ fn check_output(options: Options) {
 // Shows each stage's share of system load, and asks whether to write the table.
 fn approve(known: Grid, table: Draft, out: cli.File, replaces: Bool) -> Bool {
   claim if succeeds { last questions.ask returned answer and result == answer }
-  claim before questions.ask(_, _) { io.write_stdout returned _ }
+
+  // The question comes after all of this table's summary, and names the file. Enter means no.
+  claim before questions.ask(question, default) {
+    io.printed() == shares.summary(known, review.rows_in(table.lines)).bytes
+      and question.contains(out.text())
+      and question.starts_with("Replace") == replaces
+      and not default
+  }
 
   io.write_stdout(review.summary(known, table))
   action = if replaces {
@@ -98,6 +128,11 @@ fn approve(known: Grid, table: Draft, out: cli.File, replaces: Bool) -> Bool {
 
 // A file that appears while the question is open is left alone, since nobody agreed to replace it.
 fn write_table(out: Path, text: Str, replaces: Bool) {
+  claim before io.save(path, contents, _) { replaces and path == out and contents == text.bytes }
+  claim before io.save_new(path, contents, _) { path == out and contents == text.bytes }
+  claim if succeeds { io.save returned _ or io.save_new returned _ }
+  claim never uses files except [io.save, io.save_new]
+
   if replaces { io.save(out, text) } else { io.save_new(out, text) }
 }
 

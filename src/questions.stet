@@ -9,6 +9,16 @@ import extra/prompt
 // Enter by itself gives the default. Ctrl-C, the end of the input and a broken terminal all mean
 // no. Keys that were typed before the question don't answer it, though piped lines do.
 pub fn ask(question: Str, default: Bool) -> Bool {
+  claim if result {
+    last prompt.confirm returned true or last ask_plainly returned true
+  }
+
+  claim before prompt.confirm(asked, on_enter) {
+    asked == question and on_enter == default and last discard_typed_keys returned true
+  }
+
+  claim before ask_plainly(asked, on_enter) { asked == question and on_enter == default }
+
   ask_on_terminal(question, default) catch e {
     e is terminal.NoTerminal(_) and ask_plainly(question, default)
   }
@@ -23,7 +33,20 @@ fn ask_on_terminal(question: Str, default: Bool) -> Bool {
   })
 }
 
+spec fn means_yes(answer: [u8], default: Bool) -> Bool {
+  answer == "y" or answer == "yes" or answer == "" and default
+}
+
 fn ask_plainly(question: Str, default: Bool) -> Bool {
+  claim if result {
+    last io.read_stdin_line returned some(line)
+      and means_yes(line.utf8_lossy().trim().lower_ascii(), default)
+  }
+
+  claim before io.read_stdin_line(_) {
+    last Terminal.is_terminal(:input) returned false or last discard_typed_keys returned true
+  }
+
   if Terminal.is_terminal(:input) and not discard_typed_keys() { return false }
   loop {
     io.print_error("{question} {if default { "[Y/n]" } else { "[y/N]" }}")

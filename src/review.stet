@@ -136,11 +136,23 @@ pub fn for_editor(known: Grid, table: Draft, findings: [Finding]) -> Text {
   table.annotated(Annotations { title, top, under })
 }
 
+// The text has this summary below its title, and no other comment but a blank one on each side.
+pub spec fn has_summary(text: Str, shown: Str, table_size: Int) -> Bool {
+  lines = draft.lines_of(text)
+  lines.size == shown.lines().size + 3 + table_size
+    and lines[1] == "#>"
+    and lines[shown.lines().size + 2] == "#>"
+    and every at, line in shown.lines() { draft.says(lines[at + 2], line) }
+}
+
 // Returns the file to write: the engineer's lines, below the summary that they confirmed.
 pub fn for_reviewers(known: Grid, table: Draft) -> Text {
   claim draft.read(result).lines == table.lines
+  claim has_summary(result, shares.summary(known, rows_in(table.lines)), table.lines.size)
 
-  top = "\n{summary(known, table)}\n".lines().map(line => Text(line))
+  var top: List<Text> = [""]
+  top.append(summary(known, table).lines().map(line => Text(line)))
+  top.push("")
   table.annotated(Annotations { title: "Block table for review", top })
 }
 
