@@ -2,7 +2,6 @@
 // run ends, so that it outlasts a kill or a lost connection too.
 import io
 import uuid
-import ./draft { Draft }
 
 type State = no_edits | saved | unsaved(text: Text)
 
@@ -19,14 +18,32 @@ fn new_path() -> Path {
 // Gives the file of an editor that ended badly a name like a copy's, and returns where it now is.
 // It doesn't replace the run's own copy, since the editor may have stopped halfway through a save.
 pub fn rescue(left: Path) -> Path {
+  claim never uses files except [io.rename_new]
+  claim if last io.rename_new(from, to) returned _ and from == left {
+    result == to
+  } else {
+    result == left
+  }
+
   path = new_path()
   io.rename_new(left, path, durable: false) catch _ { return left }
   path
 }
 
 // A failure doesn't end the run, since the table itself may still be written.
-pub fn Backup.keep(edit self, table: Draft) {
-  text = table.lines.join("\n") + "\n"
+pub fn Backup.keep(edit self, lines: [Text]) {
+  claim never uses files except [io.save_private]
+  claim before io.save_private(path, _) { path == old @path }
+  claim @path == old @path
+  claim match @state {
+    :saved => last io.save_private(path, text) returned _
+      and path == @path
+      and text == "{lines.join("\n")}\n".bytes
+    :unsaved(text) => text == "{lines.join("\n")}\n"
+    :no_edits => false
+  }
+
+  text = lines.join("\n") + "\n"
   io.save_private(@path, text) catch e {
     io.print_error("block-review: can't keep a copy of your edits: {e.unquoted()}")
     @state = :unsaved(text)
@@ -47,6 +64,9 @@ pub fn Backup.hand_over(self) {
 
 // For a run that has written its table.
 pub fn Backup.discard(self) {
+  claim never uses files except [io.remove]
+  claim before io.remove(path, _) { path == @path }
+
   io.remove(@path) catch e {
     io.print_error("block-review: can't remove the copy of your edits: {e.unquoted()}")
   }

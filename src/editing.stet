@@ -54,6 +54,13 @@ fn edit_once(text: Str, table: Draft, edit edits: Backup) -> Draft {
     last user.any_editor returned :saved(saved) and result == draft.read(with_line_feeds(saved))
   }
 
+  // However this ends, what the editor handed back is kept.
+  claim after user.any_editor(_, _, _) returned :saved(saved) {
+    if edits_to_keep(table, draft.read(with_line_feeds(saved))) is some(lines) {
+      Backup.keep(_, lines) returned _
+    }
+  }
+
   (edited, signal) = sockets.until_signal([:hup, :term], 5s, () => {
     saved = draft.read(open_editor(text))
     if edits_to_keep(table, saved) is some(kept) { as_cleanup(() => edits.keep(kept)) }
@@ -66,12 +73,16 @@ fn edit_once(text: Str, table: Draft, edit edits: Backup) -> Draft {
 
 // Deleting every row gives up, and mustn't wipe out the copy of the earlier edits. But new comments
 // are edits too, and may be the rows themselves, commented out.
-fn edits_to_keep(table: Draft, saved: Draft) -> Draft? {
+fn edits_to_keep(table: Draft, saved: Draft) -> List<Text>? {
+  spec kept = result else table.lines
+  claim every line in saved.lines { line.is_empty() or kept.has(line) }
+  claim if has_no_rows(saved) { table.lines.is_prefix_of(kept) } else { kept == saved.lines }
+
   if saved == table { return none }
-  if not has_no_rows(saved) { return saved }
+  if not has_no_rows(saved) { return saved.lines }
   earlier = Set.of(table.lines)
   comments = saved.lines.filter(line => not line.is_empty() and not earlier.has(line))
-  if comments.is_empty() { none } else { draft.read((table.lines + comments).join("\n")) }
+  if comments.is_empty() { none } else { table.lines + comments }
 }
 
 // An editor may end its lines with CR alone, and they would all be read as one comment.

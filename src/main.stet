@@ -43,6 +43,9 @@ claim before write_table(path, text, replaces) {
     and review.passes(known, table.lines)
 }
 
+// The copy of the edits stays until the table is safely written.
+claim before Backup.discard(_) { write_table returned _ }
+
 claim never uses files except [
   files.read,
   user.any_editor,
@@ -153,6 +156,8 @@ fn report(exit_code: u8, message: Str) -> u8 {
 }
 
 fn main() -> u8 {
+  claim after review_and_write(_, _, _, _) failed _ { Backup.hand_over called }
+
   options = cli.read<Options>("block-review") catch e { return cli.report(e) }
   known = read_grid(options) catch e { return report(2, e.message) }
   check_output(options) catch e { return report(2, e.message) }

@@ -367,3 +367,25 @@ test "what's saved in an open editor outlasts a lost terminal or a kill" with sc
     }
   })
 }
+
+test "whatever fails after the yes, the file is whole and the edits are somewhere" with scenarios {
+  with_engineer([Visit { saves: good_table }], () => {
+    replaces = each(false, true)
+    if replaces { write_file("table.txt", "old") }
+    before = read_file("table.txt")
+    process = start_command(inputs)
+    expect becomes_true(5s, () => process.stderr().contains("for review?"))
+    simulate(() => {
+      process.type_text("y\n")
+      _ = process.wait_for_exit(1m)
+    })
+
+    after = read_file("table.txt")
+    is_written = after?.starts_with("#> Block table") == true
+      and after?.ends_with("#>\n{good_table}\n") == true
+    if not is_written {
+      expect after == before and process.exit_code() != 0
+      expect backups().map(path => read_file(path)) == ["{good_table}\n"]
+    }
+  })
+}
