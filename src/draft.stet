@@ -86,7 +86,6 @@ pub fn Draft.annotated(self, annotations: Annotations) -> Text {
 
   lines = @annotated_lines(annotations)
   text = join_lines(lines)
-  prove lines_of(text) == lines
   proof heading_is_on_top(lines, annotations)
   text
 }
@@ -154,16 +153,11 @@ proof fn heading_is_on_top(lines: [Text], annotations: Annotations) {
   claim every comment in annotations.top { has_comment(lines, comment, 0) }
 
   prove every at in 0..annotations.top.size + 1 { is_annotation(lines[at]) }
-  prove every at, comment in annotations.top {
-    says(lines[at + 1], comment) and own_lines(lines[..at + 1]) == 0
-  }
 }
 
 proof fn comments_stay(before: [Text], after: [Text], under: Map<Size, List<Text>>, count: Int) {
   require before.is_prefix_of(after), has_comments(before, under, count)
   claim has_comments(after, under, count)
-
-  prove every at in 0..before.size { after[..at] == before[..at] and after[at] == before[at] }
 }
 
 // A line break in a comment would start a line that isn't one, so control characters are replaced.

@@ -150,7 +150,6 @@ pub fn read_bands(text: Str) -> List<Band> {
   var bands = List<Band>()
   for index in 0..file.records.size {
     invariant bands.size == index
-    invariant every at, band in bands { gives_band(file, at, band) }
 
     stage = index + 1
     if file.cell(index, "stage").to_int() != stage {

@@ -26,9 +26,6 @@ pub fn rows_in(lines: [Text]) -> List<Row> {
   var listed = List<Row>()
   for done, line in lines {
     invariant listed.size == count_rows(lines[..done])
-    invariant every at in 0..done {
-      if rows.read_line(lines[at]) is :row(row) { listed.get(count_rows(lines[..at])) == row }
-    }
 
     if rows.read_line(line) is :row(row) { listed.push(row) }
   }

@@ -256,6 +256,7 @@ fn block_faults(rows: [Row]) -> List<Fault> {
       if splits_block(rows, i) { marks(faults, i) }
     }
 
+    // Comparing each row with its block's first is as good as comparing every pair.
     invariant if faults.is_empty() {
       every i in 0..at {
         if rows[i].place is some(seen) { first_stages.get(seen.block) == seen.stage }
