@@ -55,6 +55,9 @@ claim never uses files except [
   write_table,
 ]
 
+// The claims about what the editor shows and saves are on this one way of opening it.
+claim never uses user.any_editor except [editing.edit_once]
+
 // Why a run can't start.
 data Refusal { message: Text }
 
