@@ -36,7 +36,8 @@
 - If a faulty table comes back unchanged, the tool asks before it opens the editor again.
 - If the editor exits with an error, as after vim's `:cq`, the run stops, even if it saved a table
   that would pass. The tool names the file that has what it saved, and leaves the copy of earlier
-  edits as it was. A lost terminal or a SIGTERM closes the editor, and stops the run in the same way.
+  edits as it was. A lost terminal or a SIGTERM closes the editor, and stops the run in the same
+  way.
 - Enter by itself at the last question means no, and a no ends the run. With no terminal, answers
   are read as lines of standard input, and its end means no.
 - On a terminal, keys that were typed before a question are thrown away, and don't answer it.
