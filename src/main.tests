@@ -158,6 +158,11 @@ test "names the input that can't be used" with scenarios {
     expect run_command("{inputs} --from gone") == refusal("gone: no such file or folder")
     expect run_command("bad.csv bands.csv -o table.txt")
       == refusal("bad.csv: line 2: essential must be yes or no")
+    write_file("empty.csv", "")
+    expect run_command("empty.csv bands.csv -o table.txt")
+      == refusal("empty.csv: the feeders have no load to shed")
+    expect run_command("feeders.csv empty.csv -o table.txt")
+      == refusal("empty.csv: there are no stages")
   })
 }
 
