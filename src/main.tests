@@ -310,6 +310,31 @@ test "a table that's saved with any kind of line ending is read" with scenarios 
   })
 }
 
+test "a table with CR line endings and one last LF isn't taken for giving up" with scenarios {
+  saved = "#> Title\n{good_table}".replace("\n", "\r") + "\n"
+  with_engineer([Visit { saves: saved }], () => {
+    expect run_command(inputs, input: "y\n") == accepted
+  })
+}
+
+test "a table with CR line endings can be resumed" with scenarios {
+  with_engineer([Visit {}], () => {
+    write_file("start.txt", "#> Title\n{good_table}\n".replace("\n", "\r"))
+    expect run_command("{inputs} --from start.txt", input: "y\n") == accepted
+  })
+}
+
+test "a row that follows a comment and a CR is checked" with scenarios {
+  visits = [
+    Visit { saves: "{good_table}\n# moved\rHospital B1 1 60\n" },
+    Visit { saves: good_table },
+  ]
+  with_engineer(visits, () => {
+    expect run_command(inputs, input: "y\n") == accepted
+    expect shown(1).contains("\nHospital B1 1 60\n#> ^ Hospital is listed 2 times")
+  })
+}
+
 test "edits are kept if the engineer says no, or the table can't be written" with scenarios {
   with_engineer([Visit { saves: good_table }], () => {
     (answer, exit_code) = each(("n\n", 1), ("y\n", 3))
