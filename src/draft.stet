@@ -14,8 +14,8 @@ pub type Draft { pub readonly lines: List<Text> }
 // `title` and `top` go above the table. `under` has the comments for each line, by its index.
 pub data Annotations { title: Text, top: List<Text> = [], under: Map<Size, List<Text>> = Map() }
 
-// Such a line reads back the same after a line feed is added to it.
-spec fn is_whole_line(line: [u8]) -> Bool { not line.has('\n') and line.last() != '\r' }
+// Such a line can't hide another, whichever line ending its reader goes by.
+spec fn is_whole_line(line: [u8]) -> Bool { not line.has('\n') and not line.has('\r') }
 
 // An editor may have indented the line.
 fn is_annotation(line: Str) -> Bool {

@@ -23,6 +23,28 @@ test "reads what a Windows editor saves" {
   expect read("\u{feff}#> Title\r\na\r\nb\r\r\n").lines == ["a", "b"]
 }
 
+table Ending | text: Str {
+  lf         | "\n"
+  cr_lf      | "\r\n"
+  cr         | "\r"
+}
+
+table Start  | text: Str {
+  row        | "Quay"
+  remark     | "#"
+  annotation | "#>"
+}
+
+test "any mix of line endings gives the same lines" (lines: List<(Start, Ending)>) {
+  var text = "", expected = List<Text>()
+  for number, (start, ending) in lines {
+    text.add("{start.text} {number}{ending.text}")
+    if start is not :annotation { expected.push("{start.text} {number}") }
+  }
+
+  expect read(text).lines == expected
+}
+
 test "a comment can't add a row" {
   annotated = read("a").annotated(Annotations { title: "x\nHospital B1 1 60" })
   expect read(annotated).lines == ["a"]
