@@ -47,7 +47,8 @@
   summary.
 - Saving a table with no rows gives up. The copy of the edits then has the table as it was before,
   with any new comments below it.
-- The editor may end its lines with LF, CR LF or CR. The tool writes LF.
+- A table's lines may end with LF, CR LF or CR, in any mix, whether it comes from the editor or from
+  `--from`. The tool writes LF.
 - A table has to be saved as UTF-8. Other bytes come back from the editor as U+FFFD, in the copy of
   the edits too. So a line that has U+FFFD is at fault until it's retyped, even if it's a comment,
   and a feeder's name can't have one.

@@ -28,11 +28,24 @@ fn is_annotation(line: Str) -> Bool {
 pub spec fn lines_of(text: Str) -> [Text] { text.lines().map(line => Text(line)) }
 
 pub fn read(text: Str) -> Draft {
-  claim result.lines == text.lines()
-    .filter(line => not line.trim_start().starts_with("#>"))
-    .map(line => Text(line.trim_end()))
+  claim result.lines
+    == with_line_feeds(text)
+      .lines()
+      .filter(line => not line.trim_start().starts_with("#>"))
+      .map(line => Text(line.trim_end()))
 
-  Draft { lines: stripped(text.lines()) }
+  lines = with_line_feeds(text).lines()
+  prove every line in lines { is_whole_line(line.bytes) }
+  Draft { lines: stripped(lines) }
+}
+
+// A line ends with LF, CR LF or CR, and one file may have all three.
+fn with_line_feeds(text: Str) -> Text {
+  claim not result.has('\r')
+  claim if not text.has('\r') { result == text }
+
+  // CR CR LF is a CR LF that has been converted for Windows a second time.
+  text.replace("\r\r\n", "\n").replace("\r\n", "\n").replace("\r", "\n")
 }
 
 fn stripped(lines: [Str]) -> List<Text> {
@@ -171,11 +184,11 @@ fn annotation(comment: Str) -> Text {
 fn join_lines(lines: [Text]) -> Text {
   proved require every line in lines { is_whole_line(line.bytes) }
   proved require lines.size > 0 and lines[0].starts_with(marker)
-  claim result.lines() == lines
+  claim result.lines() == lines and not result.has('\r')
 
   var text = ""
   for at, line in lines {
-    invariant text.bytes == joined(lines[..at])
+    invariant text.bytes == joined(lines[..at]) and not text.has('\r')
 
     text.add("{line}\n")
   }

@@ -51,14 +51,12 @@ fn has_no_rows(table: Draft) -> Bool { table.lines.all(line => rows.read_line(li
 fn edit_once(text: Str, table: Draft, edit edits: Backup) -> Draft {
   claim before user.any_editor(shown, _, _) { shown == text }
   claim if succeeds {
-    last user.any_editor returned :saved(saved) and result == draft.read(with_line_feeds(saved))
+    last user.any_editor returned :saved(saved) and result == draft.read(saved)
   }
 
   // However this ends, what the editor handed back is kept.
   claim after user.any_editor(_, _, _) returned :saved(saved) {
-    if edits_to_keep(table, draft.read(with_line_feeds(saved))) is some(lines) {
-      Backup.keep(_, lines) returned _
-    }
+    if edits_to_keep(table, draft.read(saved)) is some(lines) { Backup.keep(_, lines) returned _ }
   }
 
   (edited, signal) = sockets.until_signal([:hup, :term], 5s, () => {
@@ -85,11 +83,6 @@ fn edits_to_keep(table: Draft, saved: Draft) -> List<Text>? {
   if comments.is_empty() { none } else { table.lines + comments }
 }
 
-// An editor may end its lines with CR alone, and they would all be read as one comment.
-fn with_line_feeds(text: Str) -> Text {
-  if text.has('\n') { text } else { text.replace("\r", "\n") }
-}
-
 fn open_editor(text: Str) -> Text {
   // A kill leaves the editor's file where it is, so its name has to say whose it is.
   outcome = user.any_editor(text, io.temp_folder(), ".block-review.txt") catch e {
@@ -97,7 +90,7 @@ fn open_editor(text: Str) -> Text {
   }
 
   match take outcome {
-    :saved(edited) => with_line_feeds(edited)
+    :saved(edited) => edited
     :no_editor => fail Stop.no_editor
     :failed(status) => fail Stop.broke("the editor {describe(status)}")
     :draft_left(left, status) => {
