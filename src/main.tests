@@ -398,6 +398,16 @@ test "what's saved in an open editor outlasts a lost terminal or a kill" with sc
   })
 }
 
+test "Ctrl-C at a plain question says where the edits are" with scenarios {
+  with_engineer([Visit { saves: good_table }], () => {
+    process = start_command(inputs)
+    expect becomes_true(5s, () => process.stderr().contains(write_question))
+    process.signal(:int)
+    expect process.wait_for_exit(10s) == 130
+    expect read_file(backup_named_in(process.stderr())) == "{good_table}\n"
+  })
+}
+
 test "whatever fails after the yes, the file is whole and the edits are somewhere" with scenarios {
   with_engineer([Visit { saves: good_table }], () => {
     replaces = each(false, true)

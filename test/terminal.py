@@ -3,12 +3,14 @@
 import os
 import pathlib
 import pty
+import resource
 import select
 import signal
 import time
 
 PROGRAM = os.environ["PROGRAM"]
 TOP = pathlib.Path.cwd()
+resource.setrlimit(resource.RLIMIT_CORE, (0, 0))  # SIGQUIT would leave a core file.
 
 # It saves an edit, and stays open until the test closes it, or for a minute at most.
 EDITOR = """
@@ -18,11 +20,11 @@ for _ in $(seq 600); do test -e closed && exit; sleep 0.1; done
 """
 
 
-def wait_until(condition):
+def wait_until(condition, pause=0.01):
     deadline = time.monotonic() + 30
     while not condition():
         assert time.monotonic() < deadline, "timed out"
-        time.sleep(0.01)
+        time.sleep(pause)
 
 
 class Run:
@@ -76,8 +78,26 @@ def saved_edits_outlast(name, end, pattern):
     assert not os.path.exists("table.txt"), name
 
 
+def signal_as_editor_closes(number):
+    run = Run(f"closing-{number.name}")
+    [open_file] = run.temp.glob("*.block-review.txt")
+
+    # The longer the table, the longer it takes to get from the editor's file to the copy.
+    with open_file.open("a") as table:
+        table.write("# more\n" * 100_000 + "# my last edit\n")
+    pathlib.Path("closed").touch()
+    wait_until(lambda: not open_file.exists(), pause=0)
+    os.kill(run.pid, number)
+    assert run.wait_for_exit() == -number, number.name
+    kept = [path.read_text() for path in run.temp.glob("block-review-*.txt")]
+    assert len(kept) == 1 and kept[0].endswith("# my last edit\n"), number.name
+
+
 saved_edits_outlast("hang-up", lambda run: os.close(run.terminal), "block-review-*.txt")
 saved_edits_outlast("kill", lambda run: os.kill(run.pid, signal.SIGKILL), "*block-review*.txt")
+
+for number in [signal.SIGINT, signal.SIGQUIT, signal.SIGTERM, signal.SIGHUP]:
+    signal_as_editor_closes(number)
 
 for term in ["xterm", "dumb"]:
     early_keys_do_not_answer(f"{term}-no", b"y\r", b"n\r", 1, term)
