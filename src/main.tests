@@ -408,6 +408,21 @@ test "Ctrl-C at a plain question says where the edits are" with scenarios {
   })
 }
 
+test "any request to stop, at any question, ends the run and names the edits" with scenarios {
+  (saved, question) = each((Text(good_table), "for review?"), (drops_hospital, "Edit it again?"))
+  var visits: List<Visit> = [Visit { saves: saved }]
+  if saved == drops_hospital { visits.push(Visit {}) }
+  with_engineer(visits, () => {
+    process = start_command("TERM={each("xterm", "dumb")} {inputs}", has_terminal: true)
+    expect becomes_true(5s, () => process.terminal_output().contains(question))
+    signal: unix.SignalKind = each(:hup, :int, :quit, :term)
+    process.signal(signal)
+    expect process.wait_for_exit(10s) == signal.exit_code()
+    expect read_file(backup_named_in(process.terminal_output())) == "{saved}\n"
+    expect read_file("table.txt") is none
+  })
+}
+
 test "whatever fails after the yes, the file is whole and the edits are somewhere" with scenarios {
   with_engineer([Visit { saves: good_table }], () => {
     replaces = each(false, true)
