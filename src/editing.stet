@@ -1,7 +1,7 @@
 // Opens a table in the engineer's editor, again and again until it passes.
 import exec
 import io
-import sockets
+import tasks
 import user
 import ./backup { Backup }
 import ./draft { Draft }
@@ -46,8 +46,8 @@ pub fn edit_until_it_passes(known: Grid, take start: Draft, edit edits: Backup) 
 
 fn has_no_rows(table: Draft) -> Bool { table.lines.all(line => rows.read_line(line) is :remark) }
 
-// Opens `text`, which shows `table`, and keeps a copy of any changes. A lost terminal or a request
-// to stop closes the editor, and ends the run once what it saved is safe.
+// Opens `text`, which shows `table`, and keeps a copy of any changes. A cancel closes the editor,
+// and ends the run once what it saved is safe.
 fn edit_once(text: Str, table: Draft, edit edits: Backup) -> Draft {
   claim before user.any_editor(shown, _, _) { shown == text }
   claim if succeeds {
@@ -59,13 +59,9 @@ fn edit_once(text: Str, table: Draft, edit edits: Backup) -> Draft {
     if edits_to_keep(table, draft.read(saved)) is some(lines) { Backup.keep(_, lines) returned _ }
   }
 
-  (edited, signal) = sockets.until_signal([:hup, :term], 5s, () => {
-    saved = draft.read(open_editor(text))
-    if edits_to_keep(table, saved) is some(kept) { as_cleanup(() => edits.keep(kept)) }
-    saved
-  })
-
-  if signal is not none { fail Stop.broke("the run was interrupted") }
+  edited = draft.read(open_editor(text))
+  if edits_to_keep(table, edited) is some(kept) { as_cleanup(() => edits.keep(kept)) }
+  if tasks.is_canceled() { fail Stop.broke("the run was interrupted") }
   edited
 }
 

@@ -1,6 +1,7 @@
 // block-review FEEDERS BANDS --out FILE [--from FILE]
 import cli
 import io
+import sockets
 import system
 import user
 import ./backup { Backup }
@@ -158,15 +159,12 @@ fn report(exit_code: u8, message: Str) -> u8 {
   io.report(exit_code, "block-review: {system.unquoted_line(message)}")
 }
 
-fn main() -> u8 {
+// Runs the review, says how it ended, and returns the exit code.
+fn run(known: Grid, start: Draft, out: cli.File) -> u8 {
   claim after review_and_write(_, _, _, _) failed _ { Backup.hand_over called }
 
-  options = cli.read<Options>("block-review") catch e { return cli.report(e) }
-  known = read_grid(options) catch e { return report(2, e.message) }
-  check_output(options) catch e { return report(2, e.message) }
-  start = first_draft(known, options.start) catch e { return report(2, e.message) }
   var edits = Backup.new()
-  review_and_write(known, start, options.out, edit edits) catch stop {
+  review_and_write(known, start, out, edit edits) catch stop {
     exit_code = match stop {
       :no_editor => report(2, "set VISUAL or EDITOR to the editor that you want to use")
       :abandoned => report(1, "nothing was written")
@@ -177,6 +175,20 @@ fn main() -> u8 {
     return exit_code
   }
 
-  edits.discard()
-  report(0, "wrote {options.out.text()}")
+  as_cleanup(() => edits.discard())
+  report(0, "wrote {out.text()}")
+}
+
+fn main() -> u8 {
+  options = cli.read<Options>("block-review") catch e { return cli.report(e) }
+  known = read_grid(options) catch e { return report(2, e.message) }
+  check_output(options) catch e { return report(2, e.message) }
+  start = first_draft(known, options.start) catch e { return report(2, e.message) }
+
+  // From here on there may be edits to keep, so a signal cancels the run before it ends it. An open
+  // editor still has Ctrl-C and Ctrl-\ to itself.
+  (exit_code, received) =
+    sockets.until_signal([:hup, :int, :quit, :term], 5s, () => run(known, start, options.out))
+  if received is some(signal) { Signals.exit_with_signal(signal) }
+  exit_code
 }

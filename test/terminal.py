@@ -30,14 +30,14 @@ def wait_until(condition, pause=0.01):
 class Run:
     """Starts the program in a new folder, and waits until its editor has saved."""
 
-    def __init__(self, name, term="xterm"):
+    def __init__(self, name, term="xterm", editor=EDITOR):
         self.folder = TOP / name
         self.temp = self.folder / "temp"
         self.temp.mkdir(parents=True)
         os.chdir(self.folder)
         pathlib.Path("feeders.csv").write_text("feeder,load_mw,essential\nA,8,yes\nB,2,no\n")
         pathlib.Path("bands.csv").write_text("stage,min_percent,max_percent\n1,15,25\n")
-        pathlib.Path("editor").write_text(EDITOR)
+        pathlib.Path("editor").write_text(editor)
         self.screen = b""
         self.pid, self.terminal = pty.fork()
         if self.pid == 0:
@@ -93,6 +93,17 @@ def signal_as_editor_closes(number):
     assert len(kept) == 1 and kept[0].endswith("# my last edit\n"), number.name
 
 
+def editor_has_ctrl_c_to_itself():
+    run = Run("ctrl-c", editor="trap '' INT QUIT" + EDITOR)
+    run.type(b"\x03\x1c")
+    wait_until(lambda: run.shows(b"^\\"))
+    pathlib.Path("closed").touch()
+    wait_until(lambda: run.shows(b"for review?"))
+    run.type(b"y\r")
+    assert run.wait_for_exit() == 0
+
+
+editor_has_ctrl_c_to_itself()
 saved_edits_outlast("hang-up", lambda run: os.close(run.terminal), "block-review-*.txt")
 saved_edits_outlast("kill", lambda run: os.kill(run.pid, signal.SIGKILL), "*block-review*.txt")
 
