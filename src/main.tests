@@ -354,6 +354,15 @@ test "what a failing editor saved isn't accepted, or lost" with scenarios {
   })
 }
 
+test "resuming after a failed editor starts from what it saved, and not from the visit before"
+    with scenarios {
+  visits = [Visit { saves: drops_hospital }, Visit { saves: good_table, exit_code: 1 }, Visit {}]
+  with_engineer(visits, () => {
+    kept = backup_named_in(run_command(inputs).stderr)
+    expect run_command("{inputs} --from {kept}", input: "y\n") == accepted
+  })
+}
+
 // Returns the files that README.md says to look for.
 fn backups() -> List<Text> {
   var found = List<Text>()
