@@ -432,6 +432,34 @@ test "any request to stop, at any question, ends the run and names the edits" wi
   })
 }
 
+type Ending = says_no | editor_fails | terminal_is_lost | is_terminated
+
+test "however a run ends, it offers the last save, and names any earlier copy" with scenarios {
+  ending = each(Ending.all)
+  var visits = List<Visit>()
+  if each(false, true) { visits.push(Visit { saves: drops_hospital }) }
+  visits.push(Visit {
+    saves: good_table,
+    lingers: true,
+    exit_code: if ending is :editor_fails { 1 } else { 0 },
+  })
+
+  with_engineer(visits, () => {
+    process = start_command(inputs)
+    wait_for_lingering_editor()
+    match ending {
+      :says_no => process.type_text("n\n")
+      :editor_fails => {}
+      :terminal_is_lost => process.signal(:hup)
+      :is_terminated => process.signal(:term)
+    }
+
+    expect process.wait_for_exit(10s) is not none
+    expect read_file(backup_named_in(process.stderr()))?.trim_end() == good_table
+    expect backups().all(path => process.stderr().contains(path.cut_last('/').1 else path))
+  })
+}
+
 test "whatever fails after the yes, the file is whole and the edits are somewhere" with scenarios {
   with_engineer([Visit { saves: good_table }], () => {
     replaces = each(false, true)
