@@ -35,9 +35,9 @@
   outside its band is reported once, under its first line.
 - If a faulty table comes back unchanged, the tool asks before it opens the editor again.
 - If the editor exits with an error, as after vim's `:cq`, the run stops, even if it saved a table
-  that would pass. The tool names the file that has what it saved, and leaves the copy of earlier
-  edits as it was. A lost terminal or a SIGTERM closes the editor, and stops the run in the same
-  way.
+  that would pass. The tool offers the file that has what it saved for `--from`. It leaves the copy
+  of earlier edits as it was, and names that too. A lost terminal or a SIGTERM closes the editor,
+  and stops the run in the same way.
 - Ctrl-C and Ctrl-\ belong to the editor while it's open. At any other time a request to stop ends
   the run, but only once the edits are copied and the copy is named.
 - Enter by itself at the last question means no, and a no ends the run. With no terminal, answers

@@ -5,7 +5,8 @@ import uuid
 
 type State = no_edits | saved | unsaved(text: Text)
 
-pub type Backup { path: Path, state: State }
+// `rescued` is the file of an editor that ended badly, which is newer than the copy.
+pub type Backup { path: Path, state: State, rescued: Path? = none }
 
 pub fn Backup.new() -> Backup { Backup { path: new_path(), state: :no_edits } }
 
@@ -15,19 +16,23 @@ fn new_path() -> Path {
   "{io.temp_folder()}/{name}"
 }
 
-// Gives the file of an editor that ended badly a name like a copy's, and returns where it now is.
-// It doesn't replace the run's own copy, since the editor may have stopped halfway through a save.
-pub fn rescue(left: Path) -> Path {
+// Gives the file of an editor that ended badly a name like a copy's. It doesn't replace the run's
+// own copy, since the editor may have stopped halfway through a save.
+pub fn Backup.rescue(edit self, left: Path) {
   claim never uses files except [io.rename_new]
   claim if last io.rename_new(from, to) returned _ and from == left {
-    result == to
+    @rescued == to
   } else {
-    result == left
+    @rescued == left
   }
 
   path = new_path()
-  io.rename_new(left, path, durable: false) catch _ { return left }
-  path
+  io.rename_new(left, path, durable: false) catch _ {
+    @rescued = left
+    return
+  }
+
+  @rescued = path
 }
 
 // A failure doesn't end the run, since the table itself may still be written.
@@ -53,13 +58,27 @@ pub fn Backup.keep(edit self, lines: [Text]) {
   @state = :saved
 }
 
-// For a run that ends without writing its table.
+// For a run that ends without writing its table. The file that's offered is always the newest.
 pub fn Backup.hand_over(self) {
-  match @state {
-    :no_edits => {}
-    :saved => io.print_error("block-review: to resume your edits, run again with --from {@path}")
-    :unsaved(text) => io.print_error("block-review: your edits are only here:\n{text.trim_end()}")
+  match (@state, @rescued) {
+    (:no_edits, none) => {}
+    (:saved, none) => offer(@path)
+    (:unsaved(text), none) =>
+      io.print_error("block-review: your edits are only here:\n{text.trim_end()}")
+    (:no_edits, some(newest)) => offer(newest)
+    (:saved, some(newest)) => {
+      io.print_error("block-review: your earlier edits are in {@path}")
+      offer(newest)
+    }
+    (:unsaved(text), some(newest)) => {
+      io.print_error("block-review: your earlier edits are only here:\n{text.trim_end()}")
+      offer(newest)
+    }
   }
+}
+
+fn offer(path: Path) {
+  io.print_error("block-review: to resume your edits, run again with --from {path}")
 }
 
 // For a run that has written its table.

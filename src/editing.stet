@@ -59,7 +59,7 @@ fn edit_once(text: Str, table: Draft, edit edits: Backup) -> Draft {
     if edits_to_keep(table, draft.read(saved)) is some(lines) { Backup.keep(_, lines) returned _ }
   }
 
-  edited = draft.read(open_editor(text))
+  edited = draft.read(open_editor(text, edit edits))
   if edits_to_keep(table, edited) is some(kept) { as_cleanup(() => edits.keep(kept)) }
   if tasks.is_canceled() { fail Stop.broke("the run was interrupted") }
   edited
@@ -79,7 +79,7 @@ fn edits_to_keep(table: Draft, saved: Draft) -> List<Text>? {
   if comments.is_empty() { none } else { table.lines + comments }
 }
 
-fn open_editor(text: Str) -> Text {
+fn open_editor(text: Str, edit edits: Backup) -> Text {
   // A kill leaves the editor's file where it is, so its name has to say whose it is.
   outcome = user.any_editor(text, io.temp_folder(), ".block-review.txt") catch e {
     fail Stop.broke("can't pass the table to the editor: {e.unquoted()}")
@@ -90,8 +90,8 @@ fn open_editor(text: Str) -> Text {
     :no_editor => fail Stop.no_editor
     :failed(status) => fail Stop.broke("the editor {describe(status)}")
     :draft_left(left, status) => {
-      path = as_cleanup(() => backup.rescue(left))
-      fail Stop.broke("the editor {describe(status)}, and what it last saved is in {path}")
+      as_cleanup(() => edits.rescue(left))
+      fail Stop.broke("the editor {describe(status)}")
     }
   }
 }

@@ -52,7 +52,7 @@ claim never uses files except [
   user.any_editor,
   Backup.keep,
   Backup.discard,
-  backup.rescue,
+  Backup.rescue,
   write_table,
 ]
 

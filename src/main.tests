@@ -347,10 +347,8 @@ test "edits are kept if the engineer says no, or the table can't be written" wit
 test "what a failing editor saved isn't accepted, or lost" with scenarios {
   with_engineer([Visit { saves: good_table, exit_code: 1 }], () => {
     run = run_command(inputs, input: "y\n")
-    (_, some(path)) =
-      run.stderr.cut_text("what it last saved is in ") else panic("no file is named")
     expect run.exit_code == 3 and read_file("table.txt") is none
-    expect read_file(path.trim()) == good_table
+    expect read_file(backup_named_in(run.stderr)) == good_table
   })
 }
 
