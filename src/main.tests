@@ -218,6 +218,20 @@ test "on a terminal, only a yes writes the table" with scenarios {
   })
 }
 
+test "the summary is on the terminal that asks, once, wherever the output goes" with scenarios {
+  with_engineer([Visit {}], () => {
+    is_piped = each(false, true)
+    process = start_command(
+      "TERM={each("xterm", "dumb")} {inputs}",
+      has_piped_output: is_piped,
+      has_terminal: true,
+    )
+    expect becomes_true(5s, () => process.terminal_output().contains("for review?"))
+    expect process.terminal_output().replace("\r\n", "\n").count(good_summary) == 1
+    if is_piped { expect process.stdout() == good_summary }
+  })
+}
+
 fn wait_for_lingering_editor() {
   expect becomes_true(5s, () => read_file("lingering") is not none)
 }
