@@ -123,6 +123,14 @@ fn approve(known: Grid, table: Draft, out: cli.File, replaces: Bool) -> Bool {
       and not default
   }
 
+  // If there's a terminal to ask on, the summary is on it too.
+  claim before questions.ask(_, _) {
+    last Terminal.is_terminal(:output) returned true
+      or last Terminal.is_terminal(:error) returned false
+      or last io.print_error(text) returned _
+        and text == shares.summary(known, review.rows_in(table.lines)).trim_end()
+  }
+
   io.write_stdout(review.summary(known, table))
   action = if replaces {
     "Replace {out.text()} with this table"
