@@ -40,6 +40,7 @@
   and stops the run in the same way.
 - Ctrl-C and Ctrl-\ belong to the editor while it's open. At any other time a request to stop ends
   the run, but only once the edits are copied and the copy is named.
+- If standard output is redirected, the summary is also shown on the terminal that asks.
 - Enter by itself at the last question means no, and a no ends the run. With no terminal, answers
   are read as lines of standard input, and its end means no.
 - On a terminal, keys that were typed before a question are thrown away, and don't answer it.

@@ -131,14 +131,23 @@ fn approve(known: Grid, table: Draft, out: cli.File, replaces: Bool) -> Bool {
         and text == shares.summary(known, review.rows_in(table.lines)).trim_end()
   }
 
-  io.write_stdout(review.summary(known, table))
-  action = if replaces {
-    "Replace {out.text()} with this table"
-  } else {
-    "Write this table to {out.text()}"
+  summary = review.summary(known, table)
+  io.write_stdout(summary)
+  if not Terminal.is_terminal(:output) and Terminal.is_terminal(:error) {
+    io.print_error(summary.trim_end())
   }
 
-  questions.ask("{action} for review?", false)
+  questions.ask(last_question(out.text(), replaces), false)
+}
+
+fn last_question(file: Str, replaces: Bool) -> Text {
+  claim result.contains(file) and result.starts_with("Replace") == replaces
+
+  if replaces {
+    "Replace {file} with this table for review?"
+  } else {
+    "Write this table to {file} for review?"
+  }
 }
 
 // A file that appears while the question is open is left alone, since nobody agreed to replace it.
