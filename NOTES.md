@@ -14,6 +14,21 @@
 6. **Can the engineer change a load in the table?** No. It has to equal the one in the feeder file,
    or a stage could be brought into its band by retyping a number.
 7. **Can a feeder export power?** Not here. A negative load is refused.
+8. **Should a change to the feeder or band file stop a run that's under way?** It doesn't, since
+   they're read once, at the start. So a feeder that's marked essential while the editor is open can
+   be written in a block. The tool could read them again before it writes.
+9. **Should a table that someone else has just revised be replaced?** It is. If two engineers revise
+   one file at once, both are asked whether to replace it, and the later yes wipes out the earlier
+   table. The tool could refuse if the file has changed since the run began.
+10. **Are names that look alike one feeder?** No. If a feeder is listed twice, with a no-break space
+    or another case in one name, it's two feeders, and the one that isn't marked essential can be
+    dropped. The tool could refuse such a feeder file.
+11. **Do unwritten edits have to outlast a restart, or any kill?** The copy is in the temporary
+    folder, which many systems empty at a restart. It could go beside `--out`. And a `kill -9` in
+    the moment after the editor closes loses that visit's edits. To prevent that, the tool would
+    have to run the editor itself, and not through `user`.
+12. **Should a table that's saved in another encoding be converted?** It isn't, and its accented
+    letters have to be retyped. To convert it, the tool would again have to run the editor itself.
 
 ## Rules that must always hold
 1. An accepted table lists every known feeder exactly once, at its known load, and no other feeder.
@@ -30,7 +45,6 @@
   counts as one. It can't start with `#` or have a control character. A block's name is one word.
 - A comment is a whole line, since a name may have a `#` in it.
 - System load has to be above 0, and at most 10,000,000 MW, which is more than the world's.
-- The feeder and band files are read once, at the start.
 - A missing feeder or an empty stage has no line, so it's reported at the top. A stage that's
   outside its band is reported once, under its first line.
 - If a faulty table comes back unchanged, the tool asks before it opens the editor again.
@@ -54,6 +68,7 @@
   `--from`. The tool writes LF.
 - A table has to be saved as UTF-8. Other bytes come back from the editor as U+FFFD, in the copy of
   the edits too. So a line that has U+FFFD is at fault until it's retyped, even if it's a comment,
-  and a feeder's name can't have one.
+  and a feeder's name can't have one. `--from` refuses a file that isn't UTF-8, and a failed editor
+  may leave one, which then has to be converted first.
 - The copy of a run's edits is removed once that run writes its table. A file given to `--from`
   is never removed.
