@@ -10,6 +10,7 @@ import time
 
 PROGRAM = os.environ["PROGRAM"]
 TOP = pathlib.Path.cwd()
+STOPS = [signal.SIGINT, signal.SIGQUIT, signal.SIGTERM, signal.SIGHUP]
 resource.setrlimit(resource.RLIMIT_CORE, (0, 0))  # SIGQUIT would leave a core file.
 
 # It saves an edit, and stays open until the test closes it, or for a minute at most.
@@ -41,6 +42,8 @@ class Run:
         self.screen = b""
         self.pid, self.terminal = pty.fork()
         if self.pid == 0:
+            for number in STOPS:  # They may be ignored here, as in a background job.
+                signal.signal(number, signal.SIG_DFL)
             settings = dict(os.environ, TERM=term, VISUAL="sh ./editor", TMPDIR=str(self.temp))
             os.execve(PROGRAM, [PROGRAM, "feeders.csv", "bands.csv", "-o", "table.txt"], settings)
         wait_until(lambda: os.path.exists("saved"))
@@ -107,7 +110,7 @@ editor_has_ctrl_c_to_itself()
 saved_edits_outlast("hang-up", lambda run: os.close(run.terminal), "block-review-*.txt")
 saved_edits_outlast("kill", lambda run: os.kill(run.pid, signal.SIGKILL), "*block-review*.txt")
 
-for number in [signal.SIGINT, signal.SIGQUIT, signal.SIGTERM, signal.SIGHUP]:
+for number in STOPS:
     signal_as_editor_closes(number)
 
 for term in ["xterm", "dumb"]:
