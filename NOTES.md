@@ -1,19 +1,6 @@
 # Notes
 
 ## Open questions about the spec
-1. **Where do the feeders, the bands and the proposal come from?** The spec doesn't say. The tool
-   reads a CSV file of feeders and one of bands, and makes the proposal itself.
-2. **What is "system load"?** It's taken to be the typical load of all known feeders, essential ones
-   included. Load that's on no listed feeder isn't counted.
-3. **How is an essential feeder both listed and in no block?** Its line has `-` for the block and
-   the stage. So does the line of any other feeder that's never dropped.
-4. **Can a table stop short of the last band?** Only if the bands that it leaves out start at 0%.
-   Otherwise a table with no stages at all would pass.
-5. **Can a block span stages?** No. A block is taken to trip as one, so it has one stage. A stage
-   may have several blocks.
-6. **Can the engineer change a load in the table?** No. It has to equal the one in the feeder file,
-   or a stage could be brought into its band by retyping a number.
-7. **Can a feeder export power?** Not here. A negative load is refused.
 8. **Should a change to the feeder or band file stop a run that's under way?** It doesn't, since
    they're read once, at the start. So a feeder that's marked essential while the editor is open can
    be written in a block. The tool could read them again before it writes.
@@ -23,12 +10,6 @@
 10. **Are names that look alike one feeder?** No. If a feeder is listed twice, with a no-break space
     or another case in one name, it's two feeders, and the one that isn't marked essential can be
     dropped. The tool could refuse such a feeder file.
-11. **Do unwritten edits have to outlast a restart, or any kill?** The copy is in the temporary
-    folder, which many systems empty at a restart. It could go beside `--out`. And a `kill -9` in
-    the moment after the editor closes loses that visit's edits. To prevent that, the tool would
-    have to run the editor itself, and not through `user`.
-12. **Should a table that's saved in another encoding be converted?** It isn't, and its accented
-    letters have to be retyped. To convert it, the tool would again have to run the editor itself.
 
 ## Rules that must always hold
 1. An accepted table lists every known feeder exactly once, at its known load, and no other feeder.
@@ -40,6 +21,11 @@
 7. If I stop before the table is written, the edits that I saved aren't lost.
 
 ## Other rules
+- System load is the typical load of all known feeders, essential ones included. Load that's on no
+  listed feeder isn't counted. A feeder can't export power, so a negative load is refused.
+- A table can stop short of the last band only if the bands that it leaves out start at 0%.
+- A block trips as one, so it has one stage. A stage may have several blocks.
+- A load can't be changed in the table. It has to equal the one in the feeder file.
 - Both ends of a band are inside it. A share is rounded only where it's shown.
 - Names of feeders and blocks are case-sensitive. A feeder's name may have spaces, and a run of them
   counts as one. It can't start with `#` or have a control character. A block's name is one word.
@@ -66,9 +52,11 @@
   with any new comments below it.
 - A table's lines may end with LF, CR LF or CR, in any mix, whether it comes from the editor or from
   `--from`. The tool writes LF.
-- A table has to be saved as UTF-8. Other bytes come back from the editor as U+FFFD, in the copy of
-  the edits too. So a line that has U+FFFD is at fault until it's retyped, even if it's a comment,
-  and a feeder's name can't have one. `--from` refuses a file that isn't UTF-8, and a failed editor
-  may leave one, which then has to be converted first.
+- A table has to be saved as UTF-8, and isn't converted. Other bytes come back from the editor as
+  U+FFFD, in the copy of the edits too. So a line that has U+FFFD is at fault until it's retyped,
+  even if it's a comment, and a feeder's name can't have one. `--from` refuses a file that isn't
+  UTF-8, and a failed editor may leave one, which then has to be converted first.
+- The copy of the edits is in the temporary folder, and needn't outlast a restart. A `kill -9` in
+  the moment after the editor closes may lose that visit's edits.
 - The copy of a run's edits is removed once that run writes its table. A file given to `--from`
   is never removed.
