@@ -493,3 +493,70 @@ test "whatever fails after the yes, the file is whole and the edits are somewher
     }
   })
 }
+
+const town_feeders = "feeder,load_mw,essential\nMill Road,10,no\nClinic,10,no\nTown,80,no\n"
+const town_bands = "stage,min_percent,max_percent\n1,8,12\n"
+const drops_clinic = "Mill Road - - 10\nClinic B1 1 10\nTown - - 80\n"
+const essential_clinic = town_feeders.replace("Clinic,10,no", "Clinic,10,yes")
+const saves_and_lingers = Visit { saves: drops_clinic, lingers: true }
+
+fn in_town(visits: [Visit], scene: fn()) {
+  with_engineer(visits, () => {
+    write_file("feeders.csv", town_feeders)
+    write_file("bands.csv", town_bands)
+    scene()
+  })
+}
+
+type Pause = in_editor | at_question
+
+// Runs a review that ends with a yes, and calls `meanwhile` at the pause.
+fn say_yes_after(pause: Pause, arguments: Str, meanwhile: fn()) -> CommandResult {
+  process = start_command(arguments)
+  wait_for_lingering_editor()
+  if pause is :in_editor { meanwhile() }
+  expect becomes_true(5s, () => process.stderr().contains("for review?"))
+  if pause is :at_question { meanwhile() }
+  process.type_text("y\n")
+  exit_code = process.wait_for_exit(5s) else panic("the run didn't end")
+  CommandResult { exit_code, stdout: process.stdout(), stderr: process.stderr() }
+}
+
+fn expect_stop_for(file: Str, run: CommandResult) {
+  expect run.exit_code == 3
+  expect run.stderr.contains("block-review: {file} changed during the review")
+  expect read_file(backup_named_in(run.stderr)) == drops_clinic
+}
+
+test "a feeder that's marked essential during the review isn't written in a block" with scenarios {
+  in_town([saves_and_lingers, Visit {}], () => {
+    run = say_yes_after(each(Pause.all), inputs, () => write_file("feeders.csv", essential_clinic))
+    expect_stop_for("feeders.csv", run)
+    expect read_file("table.txt") is none
+
+    expect run_command("{inputs} --from {backup_named_in(run.stderr)}").exit_code == 1
+    expect shown(1).ends_with(
+      drops_clinic.replace(
+        "Town",
+        "#> ^ Clinic is essential, so its block and stage must be -\nTown",
+      )
+    )
+  })
+}
+
+test "a band that changes during the review stops it, even if the table meets it" with scenarios {
+  in_town([saves_and_lingers], () => {
+    narrower = town_bands.replace("1,8,12", "1,9,12")
+    run = say_yes_after(each(Pause.all), inputs, () => write_file("bands.csv", narrower))
+    expect_stop_for("bands.csv", run)
+    expect read_file("table.txt") is none
+  })
+}
+
+test "the feeders' order and an ignored column can change during the review" with scenarios {
+  in_town([saves_and_lingers], () => {
+    resaved = "feeder,load_mw,essential,notes\nTown,80,no,a\nClinic,10,no,b\nMill Road,10,no,c\n"
+    run = say_yes_after(each(Pause.all), inputs, () => write_file("feeders.csv", resaved))
+    expect run.exit_code == 0 and read_file("table.txt")?.ends_with("#>\n{drops_clinic}") == true
+  })
+}
