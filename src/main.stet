@@ -44,6 +44,32 @@ claim before write_table(path, text, replaces) {
     and review.passes(known, table.lines)
 }
 
+// After the yes, each input is read again, and still gives what the table was checked against. Only
+// one that isn't a plain file is let off.
+claim before write_table(_, _, _) {
+  last read_grid(options) returned known
+    and (is_not_plain(options.feeders)
+      or after approve(_, _, _, _) returned _ { has_read_feeders(options.feeders, known) })
+    and (is_not_plain(options.bands)
+      or after approve(_, _, _, _) returned _ { has_read_bands(options.bands, known) })
+}
+
+spec fn is_not_plain(file: cli.File) -> Bool {
+  any io.stat(path) returned some(stat) { path == file.path() and stat.kind != :file }
+}
+
+spec fn has_read_feeders(file: cli.File, known: Grid) -> Bool {
+  any io.read_text(path, _) returned text {
+    path == file.path() and grid.read_feeders(text) returns feeders and feeders == known.feeders
+  }
+}
+
+spec fn has_read_bands(file: cli.File, known: Grid) -> Bool {
+  any io.read_text(path, _) returned text {
+    path == file.path() and grid.read_bands(text) returns bands and bands == known.bands
+  }
+}
+
 // The copy of the edits stays until the table is safely written.
 claim before Backup.discard(_) { write_table returned _ }
 

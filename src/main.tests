@@ -560,3 +560,49 @@ test "the feeders' order and an ignored column can change during the review" wit
     expect run.exit_code == 0 and read_file("table.txt")?.ends_with("#>\n{drops_clinic}") == true
   })
 }
+
+// Ways to change an input, whether or not the table would still pass.
+table Revision | file: Str     | from: Str           | to: Str {
+  new_feeder   | "feeders.csv" | "Town,"             | "Quay,0,no\nTown,"
+  lost_feeder  | "feeders.csv" | "Mill Road,10,no\n" | ""
+  new_name     | "feeders.csv" | "Town"              | "TOWN"
+  new_load     | "feeders.csv" | "80"                | "80.001"
+  new_mark     | "feeders.csv" | "80,no"             | "80,yes"
+  bad_mark     | "feeders.csv" | "80,no"             | "80,"
+  new_band     | "bands.csv"   | "12\n"              | "12\n2,0,5\n"
+  new_top      | "bands.csv"   | "12"                | "12.01"
+  bad_band     | "bands.csv"   | "1,8"               | "2,8"
+}
+
+test "any change to what an input gives stops the review" with scenarios {
+  in_town([saves_and_lingers], () => {
+    revision = each(Revision.all)
+    was = read_file(revision.file) else panic("the town has both files")
+    run = say_yes_after(each(Pause.all), inputs, () => {
+      write_file(revision.file, was.replace(revision.from, revision.to))
+    })
+
+    expect_stop_for(revision.file, run)
+    expect read_file("table.txt") is none
+  })
+}
+
+type Damage = removed | emptied | not_utf8 | now_a_folder
+
+test "an input that can no longer be read stops the review" with scenarios {
+  in_town([saves_and_lingers], () => {
+    (file, damage) = (each("feeders.csv", "bands.csv"), each(Damage.all))
+    run = say_yes_after(:at_question, inputs, () => {
+      scenarios.remove_file(file)
+      match damage {
+        :removed => {}
+        :emptied => write_file(file, "")
+        :not_utf8 => write_file(file, [u8(0xe9)])
+        :now_a_folder => write_file("{file}/inside", "")
+      }
+    })
+
+    expect_stop_for(file, run)
+    expect read_file("table.txt") is none
+  })
+}
