@@ -1,9 +1,6 @@
 # Notes
 
 ## Open questions about the spec
-8. **Should a change to the feeder or band file stop a run that's under way?** It doesn't, since
-   they're read once, at the start. So a feeder that's marked essential while the editor is open can
-   be written in a block. The tool could read them again before it writes.
 9. **Should a table that someone else has just revised be replaced?** It is. If two engineers revise
    one file at once, both are asked whether to replace it, and the later yes wipes out the earlier
    table. The tool could refuse if the file has changed since the run began.
@@ -19,6 +16,8 @@
 5. The tool's comments never change what my table means.
 6. No table is written until it has passed and I've said yes, and what's written is what I saw.
 7. If I stop before the table is written, the edits that I saved aren't lost.
+8. A table is written only if it passes against the feeder and band files as they stand after my
+   yes.
 
 ## Other rules
 - System load is the typical load of all known feeders, essential ones included. Load that's on no
@@ -46,6 +45,9 @@
 - On a terminal, keys that were typed before a question are thrown away, and don't answer it.
 - The question says when `--out` would replace a file. One that appears after it's asked isn't
   replaced. `--out` can't be the feeder or band file.
+- After the yes, an input has changed if it gives other feeders, loads, essential marks or bands,
+  even if the table would still pass, or if it can no longer be read or accepted. So has a plain
+  file that a pipe has replaced. Every file that has changed is named.
 - The written file is the engineer's lines as they were saved, less trailing spaces, below the
   summary.
 - Saving a table with no rows gives up. The copy of the edits then has the table as it was before,

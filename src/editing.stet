@@ -11,7 +11,12 @@ import ./review
 import ./rows
 
 // Why a run ended before its table was written.
-pub type Stop = no_editor | abandoned | broke(reason: Text)
+pub type Stop =
+  | no_editor
+  | abandoned
+  | interrupted
+  | changed(files: List<Text>)
+  | broke(reason: Text)
 
 pub fn edit_until_it_passes(known: Grid, take start: Draft, edit edits: Backup) -> Draft {
   claim if succeeds { review.passes(known, result.lines) }
@@ -61,7 +66,7 @@ fn edit_once(text: Str, table: Draft, edit edits: Backup) -> Draft {
 
   edited = draft.read(open_editor(text, edit edits))
   if edits_to_keep(table, edited) is some(kept) { as_cleanup(() => edits.keep(kept)) }
-  if tasks.is_canceled() { fail Stop.broke("the run was interrupted") }
+  if tasks.is_canceled() { fail Stop.interrupted }
   edited
 }
 

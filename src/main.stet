@@ -3,6 +3,7 @@ import cli
 import io
 import sockets
 import system
+import tasks
 import user
 import ./backup { Backup }
 import ./draft { Draft }
@@ -14,6 +15,7 @@ import ./review
 import ./rows
 import ./shares
 import ./sheet
+import ./watch { Watch }
 
 // Reviews a table of load-shedding blocks.
 data Options {
@@ -186,11 +188,16 @@ fn write_table(out: Path, text: Str, replaces: Bool) {
   if replaces { io.save(out, text) } else { io.save_new(out, text) }
 }
 
-fn review_and_write(known: Grid, start: Draft, out: cli.File, edit edits: Backup) {
+fn review_and_write(known: Grid, start: Draft, out: cli.File, watched: Watch, edit edits: Backup) {
   table = editing.edit_until_it_passes(known, start, edit edits)
   {
     replaces = io.exists(out.path())
     if not approve(known, table, out, replaces) { fail Stop.abandoned }
+    changed = watched.changed_files(known)
+
+    // A request to stop makes reads fail, which doesn't mean that a file has changed.
+    if tasks.is_canceled() { fail Stop.interrupted }
+    if not changed.is_empty() { fail Stop.changed(changed) }
     write_table(out.path(), review.for_reviewers(known, table), replaces)
   } catch io.Error(e) {
     fail Stop.broke("{e.unquoted()}")
@@ -203,14 +210,19 @@ fn report(exit_code: u8, message: Str) -> u8 {
 }
 
 // Runs the review, says how it ended, and returns the exit code.
-fn run(known: Grid, start: Draft, out: cli.File) -> u8 {
-  claim after review_and_write(_, _, _, _) failed _ { Backup.hand_over called }
+fn run(known: Grid, start: Draft, out: cli.File, watched: Watch) -> u8 {
+  claim after review_and_write(_, _, _, _, _) failed _ { Backup.hand_over called }
 
   var edits = Backup.new()
-  review_and_write(known, start, out, edit edits) catch stop {
+  review_and_write(known, start, out, watched, edit edits) catch stop {
     exit_code = match stop {
       :no_editor => report(2, "set VISUAL or EDITOR to the editor that you want to use")
       :abandoned => report(1, "nothing was written")
+      :interrupted => report(3, "the run was interrupted")
+      :changed(files) => {
+        for file in files { _ = report(3, "{file} changed during the review") }
+        report(3, "nothing was written")
+      }
       :broke(reason) => report(3, reason)
     }
 
@@ -224,14 +236,18 @@ fn run(known: Grid, start: Draft, out: cli.File) -> u8 {
 
 fn main() -> u8 {
   options = cli.read<Options>("block-review") catch e { return cli.report(e) }
+  watched = Watch.new(options.feeders, options.bands) catch e { return report(2, e.unquoted()) }
   known = read_grid(options) catch e { return report(2, e.message) }
   check_output(options) catch e { return report(2, e.message) }
   start = first_draft(known, options.start) catch e { return report(2, e.message) }
 
   // From here on there may be edits to keep, so a signal cancels the run before it ends it. An open
   // editor still has Ctrl-C and Ctrl-\ to itself.
-  (exit_code, received) =
-    sockets.until_signal([:hup, :int, :quit, :term], 5s, () => run(known, start, options.out))
+  (exit_code, received) = sockets.until_signal(
+    [:hup, :int, :quit, :term],
+    5s,
+    () => run(known, start, options.out, watched),
+  )
   if received is some(signal) { Signals.exit_with_signal(signal) }
   exit_code
 }

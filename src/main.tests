@@ -2,6 +2,7 @@
 import server/scenarios {
   CommandResult, becomes_true, main_host, read_file, run_command, start_command, write_file,
 }
+import sim
 import tasks
 import unix
 import ./samples { good_table }
@@ -604,5 +605,24 @@ test "an input that can no longer be read stops the review" with scenarios {
 
     expect_stop_for(file, run)
     expect read_file("table.txt") is none
+  })
+}
+
+test "a request to stop just after the yes isn't taken for a changed file" with scenarios {
+  in_town([Visit { saves: drops_clinic }], () => {
+    process = start_command(inputs)
+    expect becomes_true(5s, () => process.stderr().contains(write_question))
+    _ = sim.pause_at_file_operation(
+      each(1..=4),
+      1s,
+      () => {
+        process.type_text("y\n")
+        expect process.wait_for_exit(10s) == 143
+      },
+      _ => process.signal(:term),
+    )
+
+    expect process.stderr().contains("block-review: the run was interrupted\n")
+    expect read_file(backup_named_in(process.stderr())) == drops_clinic
   })
 }
