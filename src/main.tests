@@ -626,3 +626,28 @@ test "a request to stop just after the yes isn't taken for a changed file" with 
     expect read_file(backup_named_in(process.stderr())) == drops_clinic
   })
 }
+
+const revising = "{inputs} --from table.txt"
+const old_table = "Mill Road B1 1 10\nClinic - - 10\nTown - - 80\n"
+const other_table = old_table.replace("B1", "B2")
+
+test "a table that's put at --out during the review isn't replaced" with scenarios {
+  in_town([saves_and_lingers], () => {
+    is_revision = each(true, false)
+    if is_revision { write_file("table.txt", old_table) }
+    run = say_yes_after(each(Pause.all), if is_revision { revising } else { inputs }, () => {
+      write_file("table.txt", other_table)
+    })
+
+    expect read_file("table.txt") == other_table
+    expect_stop_for("table.txt", run)
+  })
+}
+
+test "if --out has only been removed, the table is written" with scenarios {
+  in_town([saves_and_lingers], () => {
+    write_file("table.txt", old_table)
+    run = say_yes_after(each(Pause.all), revising, () => scenarios.remove_file("table.txt"))
+    expect run.exit_code == 0 and read_file("table.txt")?.ends_with("#>\n{drops_clinic}") == true
+  })
+}
