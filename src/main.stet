@@ -1,5 +1,6 @@
 // block-review FEEDERS BANDS --out FILE [--from FILE]
 import cli
+import file_changes { Snapshot }
 import io
 import sockets
 import system
@@ -70,6 +71,19 @@ spec fn has_read_bands(file: cli.File, known: Grid) -> Bool {
   any io.read_text(path, _) returned text {
     path == file.path() and grid.read_bands(text) returns bands and bands == known.bands
   }
+}
+
+// A plain file is only replaced if it still has what it had before any input was read.
+claim before file_changes.snapshot(_, _) { read_grid never called }
+
+claim before Snapshot.replace_if_unchanged(expected, path, _, _) {
+  expected.bytes is none or any file_changes.snapshot(from, _) returned found {
+    from == path and found.bytes == expected.bytes
+  }
+}
+
+claim before io.save(path, _, _) inside write_table {
+  watch.is_stream(path) or last io.stat(path) returned some(stat) and stat.kind != :file
 }
 
 // The copy of the edits stays until the table is safely written.

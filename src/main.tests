@@ -1,6 +1,7 @@
 // These tests run the real main on a simulated machine, with a scripted engineer at the editor.
 import server/scenarios {
-  CommandResult, becomes_true, main_host, read_file, run_command, start_command, write_file,
+  CommandResult, HostProcess, becomes_true, main_host, read_file, run_command, start_command,
+  write_file,
 }
 import sim
 import tasks
@@ -518,6 +519,10 @@ fn say_yes_after(pause: Pause, arguments: Str, meanwhile: fn()) -> CommandResult
   if pause is :in_editor { meanwhile() }
   expect becomes_true(5s, () => process.stderr().contains("for review?"))
   if pause is :at_question { meanwhile() }
+  say_yes(process)
+}
+
+fn say_yes(process: HostProcess) -> CommandResult {
   process.type_text("y\n")
   exit_code = process.wait_for_exit(5s) else panic("the run didn't end")
   CommandResult { exit_code, stdout: process.stdout(), stderr: process.stderr() }
@@ -649,5 +654,80 @@ test "if --out has only been removed, the table is written" with scenarios {
     write_file("table.txt", old_table)
     run = say_yes_after(each(Pause.all), revising, () => scenarios.remove_file("table.txt"))
     expect run.exit_code == 0 and read_file("table.txt")?.ends_with("#>\n{drops_clinic}") == true
+  })
+}
+
+fn set_out(contents: Text?) {
+  match contents {
+    some(text) => write_file("table.txt", text)
+    none => if read_file("table.txt") is not none { scenarios.remove_file("table.txt") }
+  }
+}
+
+test "whatever happens to --out, a yes only replaces what was there at the start" with scenarios {
+  in_town([saves_and_lingers], () => {
+    states: List<Text?> = [none, "", old_table, other_table]
+    (at_start, at_question, at_yes) = (states[each(0..4)], states[each(0..4)], states[each(0..4)])
+    set_out(at_start)
+    process = start_command(inputs)
+    wait_for_lingering_editor()
+    set_out(at_question)
+    expect becomes_true(5s, () => process.stderr().contains("for review?"))
+    set_out(at_yes)
+    run = say_yes(process)
+
+    // Nor does it replace a file that the question didn't mention.
+    if at_yes is none or at_yes == at_start and at_question is not none {
+      expect run.exit_code == 0 and read_file("table.txt")?.ends_with("#>\n{drops_clinic}") == true
+    } else {
+      expect read_file("table.txt") == at_yes
+      expect_stop_for("table.txt", run)
+    }
+  })
+}
+
+test "of two engineers who say yes at once, one writes, and the other keeps their edits"
+    with scenarios {
+  in_town([Visit { saves: drops_clinic }, Visit { saves: other_table }], () => {
+    if each(true, false) { write_file("table.txt", old_table) }
+    first = start_command(inputs)
+    expect becomes_true(5s, () => first.stderr().contains("for review?"))
+    second = start_command(inputs)
+    expect becomes_true(5s, () => second.stderr().contains("for review?"))
+
+    // The first is held before each of its file operations in turn, while the second goes ahead.
+    operation = each(1..=60)
+    (mine, theirs) =
+      sim.pause_at_file_operation(operation, 1s, () => say_yes(first), _ => say_yes(second))
+    if operation == 60 { expect theirs is none }  // So no operation was left out.
+    runs = [(mine, drops_clinic), (theirs else say_yes(second), other_table)]
+    expect runs.map(((run, _)) => run.exit_code).sorted() == [0, 3]
+    for (run, saved) in runs {
+      if run.exit_code == 0 {
+        expect read_file("table.txt")?.ends_with("#>\n{saved}") == true
+      } else {
+        expect run.stderr.contains("table.txt changed during the review")
+        expect read_file(backup_named_in(run.stderr)) == saved
+      }
+    }
+  })
+}
+
+test "a table that wasn't edited is offered too, once another has taken its place" with scenarios {
+  in_town([Visit { lingers: true }], () => {
+    write_file("table.txt", drops_clinic)
+    run = say_yes_after(:in_editor, revising, () => write_file("table.txt", other_table))
+    expect_stop_for("table.txt", run)
+  })
+}
+
+test "every file that has changed is named" with scenarios {
+  in_town([saves_and_lingers], () => {
+    files = ["feeders.csv", "bands.csv", "table.txt"]
+    run = say_yes_after(:in_editor, inputs, () => {
+      for file in files { write_file(file, "") }
+    })
+
+    for file in files { expect_stop_for(file, run) }
   })
 }

@@ -39,3 +39,9 @@ fn read_again(file: cli.File) -> Text {
   if is_special(file) { fail io.error(file.path(), :not_file) }
   io.read_text(file.path())
 }
+
+// Such a name is written to directly, and nothing is replaced, even if it leads to a plain file.
+pub fn is_stream(path: Path) -> Bool {
+  name = path.display()
+  name is "/dev/stdout" | "/dev/stderr" or name.starts_with("/dev/fd/")
+}
