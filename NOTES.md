@@ -1,9 +1,6 @@
 # Notes
 
 ## Open questions about the spec
-9. **Should a table that someone else has just revised be replaced?** It is. If two engineers revise
-   one file at once, both are asked whether to replace it, and the later yes wipes out the earlier
-   table. The tool could refuse if the file has changed since the run began.
 10. **Are names that look alike one feeder?** No. If a feeder is listed twice, with a no-break space
     or another case in one name, it's two feeders, and the one that isn't marked essential can be
     dropped. The tool could refuse such a feeder file.
@@ -18,6 +15,8 @@
 7. If I stop before the table is written, the edits that I saved aren't lost.
 8. A table is written only if it passes against the feeder and band files as they stand after my
    yes.
+9. My yes never replaces a table that was put there after my run began, and a stop for that never
+   loses my edits.
 
 ## Other rules
 - System load is the typical load of all known feeders, essential ones included. Load that's on no
@@ -47,7 +46,10 @@
   replaced. `--out` can't be the feeder or band file.
 - After the yes, an input has changed if it gives other feeders, loads, essential marks or bands,
   even if the table would still pass, or if it can no longer be read or accepted. So has a plain
-  file that a pipe has replaced. Every file that has changed is named.
+  file that a pipe has replaced. Every file that has changed is named, `--out` too, and the table
+  is offered for `--from` even if it wasn't edited.
+- `--out` is compared by its contents, so one that's there and can't be read is refused at the
+  start. A device, `/dev/stdout`, `/dev/stderr` and `/dev/fd/N` are written to, and not compared.
 - The written file is the engineer's lines as they were saved, less trailing spaces, below the
   summary.
 - Saving a table with no rows gives up. The copy of the edits then has the table as it was before,

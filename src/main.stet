@@ -32,7 +32,7 @@ Options is cli.Cli {
 
 // What's written is the table that the engineer last saved and then approved, below the summary
 // that they saw. It goes where they agreed to, and passes against the files that they named.
-claim before write_table(path, text, replaces) {
+claim before write_table(path, text, replaces, _) {
   last read_grid(options) returned known
     and (any cli.read<Options>(_, _, _, _, _) returned given { given == options })
     and last editing.edit_until_it_passes returned table
@@ -49,7 +49,7 @@ claim before write_table(path, text, replaces) {
 
 // After the yes, each input is read again, and still gives what the table was checked against. Only
 // one that isn't a plain file is let off.
-claim before write_table(_, _, _) {
+claim before write_table(_, _, _, _) {
   last read_grid(options) returned known
     and (is_not_plain(options.feeders)
       or after approve(_, _, _, _) returned _ { has_read_feeders(options.feeders, known) })
@@ -192,28 +192,58 @@ fn last_question(file: Str, replaces: Bool) -> Text {
   }
 }
 
-// A file that appears while the question is open is left alone, since nobody agreed to replace it.
-fn write_table(out: Path, text: Str, replaces: Bool) {
+// Fails with :exists or :changed if another table has just been put there. A file that appears
+// while the question is open is left alone whatever it has, since nobody agreed to replace it.
+fn write_table(out: Path, text: Str, replaces: Bool, old_table: Snapshot) {
   claim before io.save(path, contents, _) { replaces and path == out and contents == text.bytes }
   claim before io.save_new(path, contents, _) { path == out and contents == text.bytes }
-  claim if succeeds { io.save returned _ or io.save_new returned _ }
-  claim never uses files except [io.save, io.save_new]
+  claim before Snapshot.replace_if_unchanged(_, path, contents, _) {
+    replaces and path == out and contents == text.bytes
+  }
 
-  if replaces { io.save(out, text) } else { io.save_new(out, text) }
+  claim if succeeds {
+    io.save returned _ or io.save_new returned _ or Snapshot.replace_if_unchanged returned _
+  }
+
+  claim never uses files except [io.stat, io.save, io.save_new, Snapshot.replace_if_unchanged]
+
+  if not replaces {
+    io.save_new(out, text)
+  } else if watch.is_stream(out) or watch.is_special(out) {
+    io.save(out, text)
+  } else if io.stat(out) is none {
+    watch.no_file.replace_if_unchanged(out, text)
+  } else {
+    old_table.replace_if_unchanged(out, text)
+  }
 }
 
 fn review_and_write(known: Grid, start: Draft, out: cli.File, watched: Watch, edit edits: Backup) {
+  // Even a table that wasn't edited is copied, since the file that it came from may be gone.
+  claim after approve_and_write(_, table, _, _) failed :changed(_) {
+    Backup.keep(_, table.lines) returned _
+  }
+
   table = editing.edit_until_it_passes(known, start, edit edits)
+  approve_and_write(known, table, out, watched) catch e {
+    if e is :changed(_) { as_cleanup(() => edits.keep(table.lines)) }
+    fail e
+  }
+}
+
+fn approve_and_write(known: Grid, table: Draft, out: cli.File, watched: Watch) {
   {
     replaces = io.exists(out.path())
     if not approve(known, table, out, replaces) { fail Stop.abandoned }
-    changed = watched.changed_files(known)
+    text = review.for_reviewers(known, table)
+    changed = watched.changed_files(known, out)
 
     // A request to stop makes reads fail, which doesn't mean that a file has changed.
     if tasks.is_canceled() { fail Stop.interrupted }
     if not changed.is_empty() { fail Stop.changed(changed) }
-    write_table(out.path(), review.for_reviewers(known, table), replaces)
+    write_table(out.path(), text, replaces, watched.old_table)
   } catch io.Error(e) {
+    if e.reason is :exists | :changed { fail Stop.changed([out.text()]) }
     fail Stop.broke("{e.unquoted()}")
   }
 }
@@ -250,7 +280,10 @@ fn run(known: Grid, start: Draft, out: cli.File, watched: Watch) -> u8 {
 
 fn main() -> u8 {
   options = cli.read<Options>("block-review") catch e { return cli.report(e) }
-  watched = Watch.new(options.feeders, options.bands) catch e { return report(2, e.unquoted()) }
+  watched = Watch.new(options.feeders, options.bands, options.out) catch e {
+    return report(2, e.unquoted())
+  }
+
   known = read_grid(options) catch e { return report(2, e.message) }
   check_output(options) catch e { return report(2, e.message) }
   start = first_draft(known, options.start) catch e { return report(2, e.message) }

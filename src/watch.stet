@@ -1,27 +1,44 @@
 // Finds the files that have changed between the start of a review and its yes.
 import cli
+import file_changes { Snapshot }
 import io
 import ./grid { Grid }
 
-// An input is none if it isn't a plain file. A pipe, for one, can only be read once.
-pub data Watch { feeders: cli.File?, bands: cli.File? }
+pub data Watch {
+  feeders: cli.File?,  // An input is none if it isn't a plain file. A pipe can only be read once.
+  bands: cli.File?,
+  old_table: Snapshot,  // This is what --out had when the run began.
+}
 
-pub fn Watch.new(feeders: cli.File, bands: cli.File) -> Watch {
-  Watch { feeders: watchable(feeders), bands: watchable(bands) }
+pub const no_file = Snapshot { bytes: none }
+
+pub fn Watch.new(feeders: cli.File, bands: cli.File, out: cli.File) -> Watch {
+  old_table = if is_replaceable(out.path()) { file_changes.snapshot(out.path()) } else { no_file }
+  Watch { feeders: watchable(feeders), bands: watchable(bands), old_table }
 }
 
 fn watchable(file: cli.File) -> cli.File? {
-  if is_special(file) { none } else { file }
+  if is_special(file.path()) { none } else { file }
 }
 
 // Whether something other than a plain file has this name.
-fn is_special(file: cli.File) -> Bool { io.stat(file.path()) is some(stat) and stat.kind != :file }
+pub fn is_special(path: Path) -> Bool { io.stat(path) is some(stat) and stat.kind != :file }
+
+// Such a name is written to directly, and nothing is replaced, even if it leads to a plain file.
+pub fn is_stream(path: Path) -> Bool {
+  name = path.display()
+  name is "/dev/stdout" | "/dev/stderr" or name.starts_with("/dev/fd/")
+}
+
+// Whether a save would take the place of a plain file.
+fn is_replaceable(path: Path) -> Bool { not is_stream(path) and io.stat(path)?.kind == :file }
 
 // Returns their names. A file that can no longer be read or accepted has changed too.
-pub fn Watch.changed_files(self, known: Grid) -> List<Text> {
+pub fn Watch.changed_files(self, known: Grid, out: cli.File) -> List<Text> {
   var changed = List<Text>()
   if @feeders is some(file) and not gives_feeders(file, known) { changed.push(file.text()) }
   if @bands is some(file) and not gives_bands(file, known) { changed.push(file.text()) }
+  if has_new_table(out, @old_table) { changed.push(out.text()) }
   changed
 }
 
@@ -36,12 +53,12 @@ fn gives_bands(file: cli.File, known: Grid) -> Bool {
 
 fn read_again(file: cli.File) -> Text {
   // If a pipe has taken the file's place, a read could wait forever.
-  if is_special(file) { fail io.error(file.path(), :not_file) }
+  if is_special(file.path()) { fail io.error(file.path(), :not_file) }
   io.read_text(file.path())
 }
 
-// Such a name is written to directly, and nothing is replaced, even if it leads to a plain file.
-pub fn is_stream(path: Path) -> Bool {
-  name = path.display()
-  name is "/dev/stdout" | "/dev/stderr" or name.starts_with("/dev/fd/")
+fn has_new_table(out: cli.File, old_table: Snapshot) -> Bool {
+  (is_replaceable(out.path()) and io.read(out.path()) != old_table.bytes) catch e {
+    e.reason != :missing
+  }
 }

@@ -30,6 +30,11 @@ cat bands.csv > pipe &
 review 3 'echo Farm,0,no >> feeders.csv' feeders.csv pipe -o table.txt
 grep -qx 'block-review: feeders.csv changed during the review' messages
 
+# An output that isn't replaced isn't compared, though the summary has changed this one.
+review 0 : feeders.csv bands.csv -o /dev/stdout
+grep -q '^#> Block table for review' output
+review 0 : feeders.csv bands.csv -o /dev/null
+
 # A pipe that takes a plain file's place isn't waited for.
 review 3 'mv pipe bands.csv' feeders.csv bands.csv -o table.txt
 grep -qx 'block-review: bands.csv changed during the review' messages
