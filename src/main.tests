@@ -731,3 +731,27 @@ test "every file that has changed is named" with scenarios {
     for file in files { expect_stop_for(file, run) }
   })
 }
+
+test "a feeder under a second spelling is refused before the editor opens" with scenarios {
+  with_engineer([], () => {
+    (rows, reason) = each(
+      (
+        "General Hospital,10,yes\nGeneral\u{a0}Hospital,10,no\nTown,80,no",
+        "line 3: General\u{a0}Hospital resembles the name on line 2",
+      ),
+      (
+        "General Hospital,10,yes\nGENERAL HOSPITAL,10,no\nTown,80,no",
+        "line 3: GENERAL HOSPITAL resembles the name on line 2",
+      ),
+      ("Søby,10,no\nTown,80,no\nSØBY,10,no", "line 4: SØBY resembles the name on line 2"),
+      (
+        "Water Works,10,yes\nTown,80,no\nWater \u{200b} Wor\u{ad}ks\u{a0},10,no",
+        "line 4: Water \u{200b} Wor\u{ad}ks\u{a0} resembles the name on line 2",
+      ),
+    )
+
+    write_file("feeders.csv", "feeder,load_mw,essential\n{rows}\n")
+    write_file("bands.csv", town_bands)
+    expect run_command(inputs, input: "y\n") == refusal("feeders.csv: {reason}")
+  })
+}
