@@ -1,5 +1,6 @@
 // What the tool knows about the power system: its feeders, and each stage's target band. A table is
 // judged against these, and can't change them.
+import unicode
 import ./sheet { BadInput, Sheet }
 
 // The limit is more than the whole world's load. It's only here to keep the arithmetic in range.
@@ -68,6 +69,17 @@ spec fn gives_feeder(file: Sheet, index: Size, name: Text, feeder: Feeder) -> Bo
     and answer.lower_ascii() == if feeder.is_essential { "yes" } else { "no" }
 }
 
+// Two names resemble each other if they have the same key. It ignores case, invisible characters,
+// the kind and number of spaces between words, and any at the ends.
+fn resemblance_key(name: Str) -> Text {
+  var visible = ""
+  for char in name.chars {
+    if not unicode.is_default_ignorable(char) { visible.push_char(char) }
+  }
+
+  unicode.name_key(unicode.words(visible).join(" "))
+}
+
 // Reads a CSV file with the columns feeder, load_mw and essential.
 pub fn read_feeders(text: Str) -> Map<Text, Feeder> {
   // There's a feeder for each record, and no other.
@@ -77,6 +89,15 @@ pub fn read_feeders(text: Str) -> Map<Text, Feeder> {
       and every index, entry in result.entry_list() {
         gives_feeder(file, index, entry.key, entry.value)
       }
+  }
+
+  // No feeder can be dropped under a name that resembles another's.
+  claim if succeeds {
+    every one, _ in result {
+      every other, _ in result {
+        if one != other { resemblance_key(one) != resemblance_key(other) }
+      }
+    }
   }
 
   file = sheet.read(text)
