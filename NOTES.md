@@ -1,9 +1,10 @@
 # Notes
 
 ## Open questions about the spec
-10. **Are names that look alike one feeder?** No. If a feeder is listed twice, with a no-break space
-    or another case in one name, it's two feeders, and the one that isn't marked essential can be
-    dropped. The tool could refuse such a feeder file.
+1. **Is an accented letter the same, whether it's stored as one character or as a letter and an
+   accent?** It's taken to be, so two names that differ only in that resemble each other. They're the
+   same text to Unicode and on screen. If that's one of the "other likenesses" that should remain
+   two feeders, the one that isn't marked essential could be dropped.
 
 ## Rules that must always hold
 1. An accepted table lists every known feeder exactly once, at its known load, and no other feeder.
@@ -17,6 +18,7 @@
    yes.
 9. My yes never replaces a table that was put there after my run began, and a stop for that never
    loses my edits.
+10. No two feeders in an accepted feeder file have names that resemble each other.
 
 ## Other rules
 - System load is the typical load of all known feeders, essential ones included. Load that's on no
@@ -25,8 +27,11 @@
 - A block trips as one, so it has one stage. A stage may have several blocks.
 - A load can't be changed in the table. It has to equal the one in the feeder file.
 - Both ends of a band are inside it. A share is rounded only where it's shown.
-- Names of feeders and blocks are case-sensitive. A feeder's name may have spaces, and a run of them
-  counts as one. It can't start with `#` or have a control character. A block's name is one word.
+- In a table, names of feeders and blocks are case-sensitive. A feeder's name may have spaces, and a
+  run of them counts as one. It can't start with `#` or have a control character. A block's name is
+  one word.
+- For whether names resemble each other, case goes by Unicode's full default folding. So ß is SS,
+  and Turkish ı isn't the small form of I, nor i that of İ.
 - A comment is a whole line, since a name may have a `#` in it.
 - System load has to be above 0, and at most 10,000,000 MW, which is more than the world's.
 - A missing feeder or an empty stage has no line, so it's reported at the top. A stage that's

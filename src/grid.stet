@@ -101,15 +101,25 @@ pub fn read_feeders(text: Str) -> Map<Text, Feeder> {
   }
 
   file = sheet.read(text)
-  var feeders = Map<Text, Feeder>()
+  var feeders = Map<Text, Feeder>(), index_by_key = Map<Text, Size>()
   for index in 0..file.records.size {
     invariant feeders.size == index
     invariant every at, entry in feeders.entry_list() {
       gives_feeder(file, at, entry.key, entry.value)
     }
 
+    invariant every at, entry in feeders.entry_list() {
+      index_by_key.get(resemblance_key(entry.key)) == at
+    }
+
     name = read_name(file, index)
     if feeders.has(name) { fail file.refusal(index, "{name} is listed twice") }
+    key = resemblance_key(name)
+    if index_by_key.get(key) is some(earlier) {
+      fail file.refusal(index, "{name} resembles the name on line {file.line(earlier)}")
+    }
+
+    index_by_key[key] = index
     load = read_load(file.cell(index, "load_mw"))
       else fail file.refusal(index, "load_mw {load_format()}")
 

@@ -44,7 +44,7 @@ pub fn Sheet.cell(self, index: Size, heading: Str) -> Str {
   }
 
   column = @headings.find_where(name => name == heading) else fail BadInput {
-    message: "{heading}: there's no column with this name, on line {line_of(@text, index + 1)}",
+    message: "{heading}: there's no column with this name, on line {@line(index)}",
   }
 
   @records[index][column].trim_chars(padding)
@@ -52,8 +52,11 @@ pub fn Sheet.cell(self, index: Size, heading: Str) -> Str {
 
 // Says what's wrong with a record, and on which line of the file it starts.
 pub fn Sheet.refusal(self, index: Size, reason: Str) -> BadInput {
-  BadInput { message: "line {line_of(@text, index + 1)}: {reason}" }
+  BadInput { message: "line {@line(index)}: {reason}" }
 }
+
+// The line of the file on which a record starts.
+pub fn Sheet.line(self, index: Size) -> Size { line_of(@text, index + 1) }
 
 fn malformed(text: Str, row: Int, kind: csv.ErrorKind) -> BadInput {
   BadInput { message: "{csv.ParseError { line: line_of(text, row), kind }}" }
