@@ -46,7 +46,8 @@
 - If standard output is redirected, the summary is also shown on the terminal that asks.
 - Enter by itself at the last question means no, and a no ends the run. With no terminal, answers
   are read as lines of standard input, and its end means no.
-- On a terminal, keys that were typed before a question are thrown away, and don't answer it.
+- On a terminal, keys that were typed before a question are thrown away, and don't answer it. If
+  they can't be, as on a terminal that refuses raw mode, the answer is no.
 - The question says when `--out` would replace a file. One that appears after it's asked isn't
   replaced. `--out` can't be the feeder or band file.
 - After the yes, an input has changed if it gives other feeders, loads, essential marks or bands,

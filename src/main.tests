@@ -755,3 +755,14 @@ test "a feeder under a second spelling is refused before the editor opens" with 
     expect run_command(inputs, input: "y\n") == refusal("feeders.csv: {reason}")
   })
 }
+
+test "if keys that were typed early can't be thrown away, the answer is no" with scenarios {
+  in_town([saves_and_lingers], () => {
+    process = start_command("TERM={each("xterm", "dumb")} {inputs}", has_terminal: true)
+    wait_for_lingering_editor()
+    Terminal.set_input_mode.answer_next(:failed(:denied))
+    process.type_text("y\r")
+    expect process.wait_for_exit(10s) == 1 and read_file("table.txt") is none
+    expect read_file(backup_named_in(process.terminal_output())) == drops_clinic
+  })
+}

@@ -67,6 +67,10 @@ const quiet_time = 50ms
 // Throws away what's waiting at the terminal, such as keys that were meant for an editor in another
 // window. Returns false if it can't.
 fn discard_typed_keys() -> Bool {
+  // It only says so once it has read in raw mode until nothing more came.
+  claim if result { last Stdin.read returned :timed_out }
+  claim before Stdin.read(_) { last Terminal.set_input_mode(:raw) returned :done(_) }
+
   // In its normal mode, a terminal would hold back a line that has no Enter yet.
   :done(mode) = Terminal.set_input_mode(:raw) else return false
   is_clear = read_until_quiet()
