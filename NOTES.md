@@ -61,7 +61,7 @@
 - Saving a table with no rows gives up. The copy of the edits then has the table as it was before,
   with any new comments below it.
 - A table's lines may end with LF, CR LF or CR, in any mix, whether it comes from the editor or from
-  `--from`. The tool writes LF.
+  `--from`. An LF with up to three CRs just before it is one ending. The tool writes LF.
 - A table has to be saved as UTF-8, and isn't converted. Other bytes come back from the editor as
   U+FFFD, in the copy of the edits too. So a line that has U+FFFD is at fault until it's retyped,
   even if it's a comment, and a feeder's name can't have one. `--from` refuses a file that isn't

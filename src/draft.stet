@@ -27,28 +27,113 @@ fn is_annotation(line: Str) -> Bool {
 
 pub spec fn lines_of(text: Str) -> [Text] { text.lines().map(line => Text(line)) }
 
+spec fn engineers_lines(text: Str) -> [Text] {
+  text.lines()
+    .filter(line => not line.trim_start().starts_with("#>"))
+    .map(line => Text(line.trim_end()))
+}
+
+spec fn has_no_lone_cr(text: [u8]) -> Bool {
+  every at, byte in text {
+    if byte == '\r' { text.get(at + 1) == '\n' }
+  }
+}
+
 pub fn read(text: Str) -> Draft {
-  claim result.lines
-    == with_line_feeds(text)
-      .lines()
-      .filter(line => not line.trim_start().starts_with("#>"))
-      .map(line => Text(line.trim_end()))
+  claim result.lines == engineers_lines(with_line_feeds(text))
+
+  // A file whose lines end with LF or CR LF has the lines that any program would find in it.
+  claim if has_no_lone_cr(text.bytes) { result.lines == engineers_lines(text) }
 
   lines = with_line_feeds(text).lines()
+  prove if has_no_lone_cr(text.bytes) { lines == text.lines() } by { cr_lf_keeps_lines(text.bytes) }
   prove every line in lines { is_whole_line(line.bytes) }
   Draft { lines: stripped(lines) }
 }
 
+// The size of the line ending that the text starts with, or 0. Each time that a file is converted
+// for Windows again, its CR LF gains a CR.
+spec fn ending_size(text: [u8]) -> Int {
+  if text.starts_with("\r\r\r\n") { return 4 }
+  if text.starts_with("\r\r\n") { return 3 }
+  if text.starts_with("\r\n") { return 2 }
+  if text.starts_with("\r") or text.starts_with("\n") { 1 } else { 0 }
+}
+
+// The text with one LF for each line ending, and every other byte as it was.
+spec fn unified(text: [u8]) -> [u8] {
+  if text.size == 0 { return [] }
+  size = ending_size(text)
+  if size == 0 { [text[0]] + unified(text[1..]) } else { ['\n'] + unified(text[size..]) }
+}
+
 // A line ends with LF, CR LF or CR, and one file may have all three.
 fn with_line_feeds(text: Str) -> Text {
+  claim result.bytes == unified(text.bytes)
   claim not result.has('\r')
   claim if not text.has('\r') { result == text }
 
-  // CR CR LF is a CR LF that has been converted for Windows a second time.
+  proof replacing_unifies(text.bytes)
   text.replace("\r\r\n", "\n").replace("\r\n", "\n").replace("\r", "\n")
 }
 
+proof fn replacing_unifies(text: [u8]) {
+  claim text.replace("\r\r\n", "\n").replace("\r\n", "\n").replace("\r", "\n") == unified(text)
+
+  if text.size == 0 { return }
+  size = max(ending_size(text), 1)
+  replacing_unifies(text[size..])
+
+  // Follow the first byte or line ending through each replacement.
+  (once, rest_once) = (text.replace("\r\r\n", "\n"), text[size..].replace("\r\r\n", "\n"))
+  (twice, rest_twice) = (once.replace("\r\n", "\n"), rest_once.replace("\r\n", "\n"))
+  replace_step(text, "\r\r\n", "\n")
+  if text.size > 1 { replace_step(text[1..], "\r\r\n", "\n") }
+  prove once == (if size == 2 or size == 4 { ['\r', '\n'] } else { [text[size - 1]] }) + rest_once
+  replace_step(once, "\r\n", "\n")
+  prove twice == [text[size - 1]] + rest_twice
+  replace_step(twice, "\r", "\n")
+}
+
+proof fn replace_step(text: [u8], part: [u8], by: [u8]) {
+  require text.size > 0 and part.size > 0
+  claim text.replace(part, by)
+    == if text.starts_with(part) {
+      by + text[part.size..].replace(part, by)
+    } else {
+      [text[0]] + text[1..].replace(part, by)
+    }
+}
+
+proof fn cr_lf_keeps_lines(text: [u8]) {
+  require has_no_lone_cr(text)
+  claim unified(text).line_list() == text.line_list()
+
+  end = text.find_or_end('\n')
+  if end == text.size {
+    line_is_kept(text, [])
+    return
+  }
+
+  size = if end > 0 and text[end - 1] == '\r' { end - 1 } else { end }
+  (line, rest) = (text[..size], text[end + 1..])
+  line_is_kept(line, text[size..])
+  prove text == line + text[size..]
+  prove unified(text[size..]) == ['\n'] + unified(rest)
+  prove (line + ['\n'] + unified(rest)).line_list() == [line] + unified(rest).line_list()
+  cr_lf_keeps_lines(rest)
+}
+
+proof fn line_is_kept(line: [u8], rest: [u8]) {
+  require is_whole_line(line)
+  claim unified(line + rest) == line + unified(rest)
+
+  if line.size > 0 { line_is_kept(line[1..], rest) }
+}
+
 fn stripped(lines: [Str]) -> List<Text> {
+  claim every line in result { not is_annotation(line) }
+
   lines.filter(line => not is_annotation(line)).map(line => Text(line.trim_end()))
 }
 

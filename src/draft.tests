@@ -45,6 +45,11 @@ test "any mix of line endings gives the same lines" (lines: List<(Start, Ending)
   expect read(text).lines == expected
 }
 
+test "a blank line is kept, whichever ending the file has" (are_blank: List<Bool>, ending: Ending) {
+  lines: List<Text> = are_blank.map(is_blank => Text(if is_blank { "" } else { "Quay" }))
+  expect read(lines.map(line => "{line}{ending.text}").join("")).lines == lines
+}
+
 test "a comment can't add a row" {
   annotated = read("a").annotated(Annotations { title: "x\nHospital B1 1 60" })
   expect read(annotated).lines == ["a"]

@@ -766,3 +766,15 @@ test "if keys that were typed early can't be thrown away, the answer is no" with
     expect read_file(backup_named_in(process.terminal_output())) == drops_clinic
   })
 }
+
+test "blank lines in a table with CR LF endings are written as they were saved" with scenarios {
+  saved = "Bus 1 12 - - 10\n\nBus 11 2 B1 1 10\n\n\nTown - - 80\n"
+  in_town([Visit { saves: saved.replace("\n", "\r\n") }], () => {
+    write_file(
+      "feeders.csv",
+      town_feeders.replace("Mill Road", "Bus 1 12").replace("Clinic", "Bus 11 2"),
+    )
+    expect run_command(inputs, input: "y\n").exit_code == 0
+    expect read_file("table.txt")?.ends_with("10.00%\n#>\n{saved}") == true
+  })
+}
