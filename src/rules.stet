@@ -74,6 +74,19 @@ pub proof fn accepted_tables_do_no_harm(grid: Grid, rows: [Row]) {
   }
 }
 
+// So a table needn't be checked again against files that give the same feeders in another order.
+pub proof fn order_of_feeders_is_ignored(grid: Grid, reread: Grid, rows: [Row]) {
+  require is_acceptable(grid, rows), reread.feeders == grid.feeders, reread.bands == grid.bands
+  claim is_acceptable(reread, rows)
+
+  permutation_of_equal_maps(reread.feeders, grid.feeders)
+  prove reread.system_load == grid.system_load
+  prove every name: Text { reread.feeders.get(name) == grid.feeders.get(name) }
+  prove every stage: Int {
+    shed_kilowatts(reread, rows, stage) == shed_kilowatts(grid, rows, stage)
+  }
+}
+
 pub spec fn lists_every_feeder_once(grid: Grid, rows: [Row]) -> Bool {
   every name, _ in grid.feeders { rows.count(row => row.feeder == name) == 1 }
 }
