@@ -80,7 +80,6 @@ pub proof fn order_of_feeders_is_ignored(grid: Grid, reread: Grid, rows: [Row]) 
   claim is_acceptable(reread, rows)
 
   permutation_of_equal_maps(reread.feeders, grid.feeders)
-  prove reread.system_load == grid.system_load
   prove every name: Text { reread.feeders.get(name) == grid.feeders.get(name) }
   prove every stage: Int {
     shed_kilowatts(reread, rows, stage) == shed_kilowatts(grid, rows, stage)
