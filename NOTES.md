@@ -2,9 +2,9 @@
 
 ## Open questions about the spec
 1. **Is an accented letter the same, whether it's stored as one character or as a letter and an
-   accent?** It's taken to be, so two names that differ only in that resemble each other. They're the
-   same text to Unicode and on screen. If that's one of the "other likenesses" that should remain
-   two feeders, the one that isn't marked essential could be dropped.
+   accent?** It's taken to be, so two names that differ only in that resemble each other. They're
+   the same text to Unicode and on screen. If that's one of the "other likenesses" that should
+   remain two feeders, the one that isn't marked essential could be dropped.
 
 ## Rules that must always hold
 1. An accepted table lists every known feeder exactly once, at its known load, and no other feeder.
