@@ -1,10 +1,9 @@
 # Notes
 
 ## Open questions about the spec
-1. **Is an accented letter the same, whether it's stored as one character or as a letter and an
-   accent?** It's taken to be, so two names that differ only in that resemble each other. They're
-   the same text to Unicode and on screen. If that's one of the "other likenesses" that should
-   remain two feeders, the one that isn't marked essential could be dropped.
+1. **Has the table in service changed if a name in it is only respelled during the review,** as from
+   HARBOUR to Harbour? It's taken to have, so the run stops. It has to give "the same names", and
+   spelling isn't among the things that are said not to count. The stop loses no edits.
 
 ## Rules that must always hold
 1. An accepted table lists every known feeder exactly once, at its known load, and no other feeder.
@@ -19,6 +18,11 @@
 9. My yes never replaces a table that was put there after my run began, and a stop for that never
    loses my edits.
 10. No two feeders in an accepted feeder file have names that resemble each other.
+11. Carrying a table forward never changes a known feeder's block or stage, and loses none of my
+    comments.
+12. The list of changes that I confirm is the one that's written. Making just those changes to the
+    table in service, as it stands after my yes, gives every feeder its block and stage in the
+    written table.
 
 ## Other rules
 - System load is the typical load of all known feeders, essential ones included. Load that's on no
@@ -31,7 +35,8 @@
   run of them counts as one. It can't start with `#` or have a control character. A block's name is
   one word.
 - For whether names resemble each other, case goes by Unicode's full default folding. So ß is SS,
-  and Turkish ı isn't the small form of I, nor i that of İ.
+  and Turkish ı isn't the small form of I, nor i that of İ. An accented letter is the same
+  whether it's stored as one character or as a letter and an accent.
 - A comment is a whole line, since a name may have a `#` in it.
 - System load has to be above 0, and at most 10,000,000 MW, which is more than the world's.
 - A missing feeder or an empty stage has no line, so it's reported at the top. A stage that's
@@ -70,3 +75,16 @@
   the moment after the editor closes may lose that visit's edits.
 - The copy of a run's edits is removed once that run writes its table. A file given to `--from`
   is never removed.
+- The table in service (`--revise`) is read like a `--from` table, and needn't pass today's checks.
+  It's refused, even with `--from`, if it can't be read, has no rows, has a line that can't be read,
+  or has two names that are equal or resemble each other. The first such line is reported, counting
+  the tool's comments too.
+- A carried line is only rewritten if its spelling or load is wrong. A run of spaces in a name isn't
+  another spelling, and 9 is the same load as 9.000.
+- A rewritten line keeps its indent, the column where its block starts, and those where its stage
+  and its load end. Where there's no room, cells are one space apart. A gap with a tab in it stays
+  as it is. New feeders take the columns of the last row of the table in service.
+- In the list of changes, a retired feeder is spelled as in the table in service. A control
+  character in its name, or in a block's, is shown and written as U+FFFD.
+- If the table in service is also `--out`, under any name, a stop names it once, as `--out` does.
+  If it has been removed, the run stops, and names it as `--revise` does.
