@@ -51,6 +51,18 @@ pub fn read(text: Str) -> Draft {
   Draft { lines: stripped(lines) }
 }
 
+// The line of the file, counting from 1, that `read` puts at this index.
+pub fn line_number(text: Str, index: Size) -> Size {
+  var own = 0
+  for at, line in with_line_feeds(text).lines() {
+    if is_annotation(line) { continue }
+    if own == index { return at + 1 }
+    own += 1
+  }
+
+  panic("the index is that of a line that was read from this text")
+}
+
 // The size of the line ending that the text starts with, or 0. Each time that a file is converted
 // for Windows again, its CR LF gains a CR.
 spec fn ending_size(text: [u8]) -> Int {

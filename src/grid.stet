@@ -71,7 +71,7 @@ spec fn gives_feeder(file: Sheet, index: Size, name: Text, feeder: Feeder) -> Bo
 
 // Two names resemble each other if they have the same key. It ignores case, invisible characters,
 // the kind and number of spaces between words, and any at the ends.
-fn resemblance_key(name: Str) -> Text {
+pub fn resemblance_key(name: Str) -> Text {
   var visible = ""
   for char in name.chars {
     if not unicode.is_default_ignorable(char) { visible.push_char(char) }

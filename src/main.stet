@@ -1,4 +1,4 @@
-// block-review FEEDERS BANDS --out FILE [--from FILE]
+// block-review FEEDERS BANDS --out FILE [--from FILE] [--revise FILE]
 import cli
 import file_changes { Snapshot }
 import io
@@ -14,6 +14,7 @@ import ./proposal
 import ./questions
 import ./review
 import ./rows
+import ./service { InService }
 import ./shares
 import ./sheet
 import ./watch { Watch }
@@ -24,10 +25,15 @@ data Options {
   bands: cli.File,    // a CSV file with the columns stage, min_percent and max_percent
   out: cli.File,      // where to write the accepted table
   start: cli.File?,   // start from this table, and not from a new proposal
+  revise: cli.File?,  // the table in service, to carry forward and to list the changes from
 }
 
 Options is cli.Cli {
-  feeders as "FEEDERS", bands as "BANDS", out as "-o --out FILE", start as "--from FILE"
+  feeders as "FEEDERS",
+  bands as "BANDS",
+  out as "-o --out FILE",
+  start as "--from FILE",
+  revise as "--revise FILE"
 }
 
 // What's written is the table that the engineer last saved and then approved, below the summary
@@ -129,6 +135,13 @@ fn read_grid(options: Options) -> Grid {
 
   Grid.new(grid.read_feeders(read_input(options.feeders)), bands) catch sheet.BadInput(e) {
     fail Refusal { message: "{options.feeders.text()}: {e.message}" }
+  }
+}
+
+fn read_in_service(options: Options) -> InService? {
+  file = try options.revise
+  service.read(read_input(file)) catch sheet.BadInput(e) {
+    fail Refusal { message: "{file.text()}: {e.message}" }
   }
 }
 
@@ -286,6 +299,7 @@ fn main() -> u8 {
 
   known = read_grid(options) catch e { return report(2, e.message) }
   check_output(options) catch e { return report(2, e.message) }
+  _ = read_in_service(options) catch e { return report(2, e.message) }
   start = first_draft(known, options.start) catch e { return report(2, e.message) }
 
   // From here on there may be edits to keep, so a signal cancels the run before it ends it. An open

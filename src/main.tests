@@ -778,3 +778,65 @@ test "blank lines in a table with CR LF endings are written as they were saved" 
     expect read_file("table.txt")?.ends_with("10.00%\n#>\n{saved}") == true
   })
 }
+
+const revise = "feeders.csv bands.csv --revise old.txt --out new.txt"
+
+const this_years_feeders = """
+  feeder,load_mw,essential
+  Mill Road,10.5,no
+  Clinic,9,no
+  Harbour,11,no
+  New Estate,9.5,no
+  Town,60,no
+
+  """
+
+const last_years_table = """
+  #> Block table for review
+  # agreed with the council
+  Mill Road   B1  1  10.000
+  Clinic      B2  2       9
+  Old Quay    -   -   4.000
+
+  HARBOUR     -   -  11.000
+  Town        -   -  66.000
+
+  """
+
+fn a_year_later(visits: [Visit], scene: fn()) {
+  with_engineer(visits, () => {
+    write_file("feeders.csv", this_years_feeders)
+    write_file("bands.csv", "stage,min_percent,max_percent\n1,8,12\n2,8,12\n")
+    write_file("old.txt", last_years_table)
+    scene()
+  })
+}
+
+test "a table in service that can't be used is refused before the editor opens" with scenarios {
+  a_year_later([], () => {
+    (lines, reason) = each(
+      ("\n# Mill Road B1 1 10", "the table has no rows"),
+      (
+        "Mill Road B1 1 10\n\nClinic B2 - 9\nMill Road - - 10",
+        "line 4: give both a block and a stage, or - for both",
+      ),
+      ("Old Quay B1 1 10\nClinic B2 2 9\nOld  Quay - - 4", "line 4: Old Quay is listed twice"),
+      (
+        "Clinic B2 2 9\nMill Road B1 1 10\nCLINIC - - 9",
+        "line 4: CLINIC resembles the name on line 2",
+      ),
+    )
+
+    write_file("old.txt", "#> Block table for review\n{lines}\n")
+    expect run_command(revise, input: "y\n") == refusal("old.txt: {reason}")
+  })
+}
+
+test "a table in service that can't be read is refused, even when resuming" with scenarios {
+  a_year_later([], () => {
+    write_file("start.txt", last_years_table)
+    scenarios.remove_file("old.txt")
+    expect run_command(each(Text(revise), "{revise} --from start.txt"))
+      == refusal("old.txt: no such file or folder")
+  })
+}

@@ -1,7 +1,7 @@
 // A CSV file whose cells are found by the headings of their columns.
 import csv
 
-// A feeder file or a band file that can't be used.
+// An input that can't be used.
 pub data BadInput { message: Text }
 
 pub type Sheet {
