@@ -51,6 +51,8 @@ pub fn read(text: Str) -> Draft {
   Draft { lines: stripped(lines) }
 }
 
+pub fn of(take lines: List<Text>) -> Draft { Draft { lines } }
+
 // The line of the file, counting from 1, that `read` puts at this index.
 pub fn line_number(text: Str, index: Size) -> Size {
   var own = 0

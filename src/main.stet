@@ -7,6 +7,7 @@ import system
 import tasks
 import user
 import ./backup { Backup }
+import ./carry
 import ./draft { Draft }
 import ./editing { Stop }
 import ./grid { Grid }
@@ -145,11 +146,12 @@ fn read_in_service(options: Options) -> InService? {
   }
 }
 
-fn first_draft(known: Grid, file: cli.File?) -> Draft {
-  draft.read(match file {
-    some(named) => read_input(named)
-    none => rows.write_lines(proposal.propose(known)).join("\n")
-  })
+fn first_draft(known: Grid, file: cli.File?, in_service: InService?) -> Draft {
+  match (file, in_service) {
+    (some(named), _) => draft.read(read_input(named))
+    (none, some(table)) => carry.forward(known, table)
+    (none, none) => draft.read(rows.write_lines(proposal.propose(known)).join("\n"))
+  }
 }
 
 // Refuses an output that can't be right before the engineer has spent any time on the table.
@@ -299,8 +301,8 @@ fn main() -> u8 {
 
   known = read_grid(options) catch e { return report(2, e.message) }
   check_output(options) catch e { return report(2, e.message) }
-  _ = read_in_service(options) catch e { return report(2, e.message) }
-  start = first_draft(known, options.start) catch e { return report(2, e.message) }
+  in_service = read_in_service(options) catch e { return report(2, e.message) }
+  start = first_draft(known, options.start, in_service) catch e { return report(2, e.message) }
 
   // From here on there may be edits to keep, so a signal cancels the run before it ends it. An open
   // editor still has Ctrl-C and Ctrl-\ to itself.

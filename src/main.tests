@@ -840,3 +840,31 @@ test "a table in service that can't be read is refused, even when resuming" with
       == refusal("old.txt: no such file or folder")
   })
 }
+
+const carried_table = """
+  # agreed with the council
+  Mill Road   B1  1  10.500
+  Clinic      B2  2       9
+  # retired: Old Quay    -   -   4.000
+
+  Harbour     -   -  11.000
+  Town        -   -  60.000
+  New Estate  -   -   9.500
+
+  """
+
+test "the table in service is carried forward, and can be accepted as it is" with scenarios {
+  a_year_later([Visit {}], () => {
+    expect run_command(revise, input: "y\n").exit_code == 0
+    expect shown(0).starts_with("#> This table passes every check.\n")
+    expect read_file("new.txt")?.ends_with("#>\n{carried_table}") == true
+    expect read_file("old.txt") == last_years_table
+  })
+}
+
+test "with --from too, nothing is carried forward" with scenarios {
+  a_year_later([Visit {}], () => {
+    expect run_command("{revise} --from old.txt").exit_code == 1
+    expect draft.read(shown(0)) == draft.read(last_years_table)
+  })
+}

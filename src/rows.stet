@@ -97,3 +97,38 @@ pub fn write_lines(rows: [Row]) -> List<Text> {
     unicode.format_table([heading] + rows.map(row => row.cells()), [:left, :left, :right, :right])
   text.lines().map(line => Text(line))
 }
+
+// Returns the row as a line whose columns are those of `model`, another row's line, where there's
+// room. As in `write_lines`, the stage and the load are lined up at their ends.
+pub fn write_like(model: Str, row: Row) -> Text {
+  to_stage = before_last_word(model).trim_end()
+  to_block = before_last_word(to_stage).trim_end()
+  cells = row.cells()
+  var line = "{model[..model.bytes.skip(0, padding)]}{cells[0]}"
+  add_cell(edit line, cells[1], to_block, :left)
+  add_cell(edit line, cells[2], to_stage, :right)
+  add_cell(edit line, cells[3], model, :right)
+  line
+}
+
+const padding = ascii_set(" \t")
+
+fn before_last_word(text: Str) -> Str {
+  unicode.split_suffix_where(text, char => char is not ' ' | '\t' | '\u{c}').0
+}
+
+// Lines the cell up with the last word of `model`.
+fn add_cell(edit line: Text, cell: Str, model: Str, side: unicode.Align) {
+  before = before_last_word(model)
+  gap = before[before.trim_end_chars(padding).size..]
+  column = match side {
+    :left => unicode.display_width(before)
+    :right => unicode.display_width(model) - unicode.display_width(cell)
+  }
+
+  // Only the editor knows how wide a tab is.
+  line.add(
+    if gap.has('\t') { gap } else { " ".repeat(max(column - unicode.display_width(line), 1)) }
+  )
+  line.add(cell)
+}

@@ -48,3 +48,23 @@ test "odd names read back the same" {
   name = each("-", "- - 1", "Søby Nord", "東 1", "A\u{a0}B", "A\u{200e}", "\u{61c}A", "\u{feff}A")
   expect_reads_back(name, 1, 1)
 }
+
+fn rewritten(model: Str, line: Str) -> Text {
+  :row(row) = read_line(line) else panic("a test's line has to be a row")
+  write_like(model, row)
+}
+
+test "a row is written in another's columns" {
+  expect rewritten("Mill Road  B1     1      9", "Quay B1 1 10.5") == "Quay       B1     1 10.500"
+  expect rewritten("  Quay   B10  10  100.000", "Farm - - 9") == "  Farm   -     -    9.000"
+  expect rewritten("Cafe\u{301}  B1  1  1.000", "東 B1 1 2") == "東    B1  1  2.000"
+}
+
+test "a cell that has no room only moves the others as far as it must" {
+  expect rewritten("Quay  B1      1   4.000", "Mill Road B1 1 4") == "Mill Road B1  1   4.000"
+  expect rewritten("Quay B1 1 4", "Mill Road B1 1 10") == "Mill Road B1 1 10.000"
+}
+
+test "gaps that have tabs are kept" {
+  expect rewritten("\tQUAY\t\tB1 \t1\t4", "Quay B1 1 10") == "\tQuay\t\tB1 \t1\t10.000"
+}
