@@ -16,7 +16,6 @@ import ./questions
 import ./review
 import ./rows
 import ./service { InService }
-import ./shares
 import ./sheet
 import ./watch { Watch }
 
@@ -42,15 +41,12 @@ Options is cli.Cli {
 claim before write_table(path, text, replaces, _) {
   last read_grid(options) returned known
     and (any cli.read<Options>(_, _, _, _, _) returned given { given == options })
+    and last read_in_service(options) returned in_service
     and last editing.edit_until_it_passes returned table
-    and last approve(known, table, options.out, replaces) returned true
+    and last approve(known, in_service, table, options.out, replaces) returned true
     and path == options.out.path()
     and draft.read(text).lines == table.lines
-    and review.has_summary(
-      text,
-      shares.summary(known, review.rows_in(table.lines)),
-      table.lines.size,
-    )
+    and review.has_summary(text, review.last_summary(known, in_service, table), table.lines.size)
     and review.passes(known, table.lines)
 }
 
@@ -59,9 +55,9 @@ claim before write_table(path, text, replaces, _) {
 claim before write_table(_, _, _, _) {
   last read_grid(options) returned known
     and (is_not_plain(options.feeders)
-      or after approve(_, _, _, _) returned _ { has_read_feeders(options.feeders, known) })
+      or after approve(_, _, _, _, _) returned _ { has_read_feeders(options.feeders, known) })
     and (is_not_plain(options.bands)
-      or after approve(_, _, _, _) returned _ { has_read_bands(options.bands, known) })
+      or after approve(_, _, _, _, _) returned _ { has_read_bands(options.bands, known) })
 }
 
 spec fn is_not_plain(file: cli.File) -> Bool {
@@ -168,13 +164,20 @@ fn check_output(options: Options) {
   if is_folder { fail Refusal { message: "--out is a folder" } }
 }
 
-// Shows each stage's share of system load, and asks whether to write the table.
-fn approve(known: Grid, table: Draft, out: cli.File, replaces: Bool) -> Bool {
+// Shows each stage's share of system load and any list of changes, and asks whether to write the
+// table.
+fn approve(
+  known: Grid,
+  in_service: InService?,
+  table: Draft,
+  out: cli.File,
+  replaces: Bool,
+) -> Bool {
   claim if succeeds { last questions.ask returned answer and result == answer }
 
   // The question comes after all of this table's summary, and names the file. Enter means no.
   claim before questions.ask(question, default) {
-    io.printed() == shares.summary(known, review.rows_in(table.lines)).bytes
+    io.printed() == review.last_summary(known, in_service, table).bytes
       and question.contains(out.text())
       and question.starts_with("Replace") == replaces
       and not default
@@ -185,10 +188,10 @@ fn approve(known: Grid, table: Draft, out: cli.File, replaces: Bool) -> Bool {
     last Terminal.is_terminal(:output) returned true
       or last Terminal.is_terminal(:error) returned false
       or last io.print_error(text) returned _
-        and text == shares.summary(known, review.rows_in(table.lines)).trim_end()
+        and text == review.last_summary(known, in_service, table).trim_end()
   }
 
-  summary = review.summary(known, table)
+  summary = review.last_summary(known, in_service, table)
   io.write_stdout(summary)
   if not Terminal.is_terminal(:output) and Terminal.is_terminal(:error) {
     io.print_error(summary.trim_end())
@@ -233,24 +236,37 @@ fn write_table(out: Path, text: Str, replaces: Bool, old_table: Snapshot) {
   }
 }
 
-fn review_and_write(known: Grid, start: Draft, out: cli.File, watched: Watch, edit edits: Backup) {
+fn review_and_write(
+  known: Grid,
+  in_service: InService?,
+  start: Draft,
+  out: cli.File,
+  watched: Watch,
+  edit edits: Backup,
+) {
   // Even a table that wasn't edited is copied, since the file that it came from may be gone.
-  claim after approve_and_write(_, table, _, _) failed :changed(_) {
+  claim after approve_and_write(_, _, table, _, _) failed :changed(_) {
     Backup.keep(_, table.lines) returned _
   }
 
   table = editing.edit_until_it_passes(known, start, edit edits)
-  approve_and_write(known, table, out, watched) catch e {
+  approve_and_write(known, in_service, table, out, watched) catch e {
     if e is :changed(_) { as_cleanup(() => edits.keep(table.lines)) }
     fail e
   }
 }
 
-fn approve_and_write(known: Grid, table: Draft, out: cli.File, watched: Watch) {
+fn approve_and_write(
+  known: Grid,
+  in_service: InService?,
+  table: Draft,
+  out: cli.File,
+  watched: Watch,
+) {
   {
     replaces = io.exists(out.path())
-    if not approve(known, table, out, replaces) { fail Stop.abandoned }
-    text = review.for_reviewers(known, table)
+    if not approve(known, in_service, table, out, replaces) { fail Stop.abandoned }
+    text = review.for_reviewers(known, in_service, table)
     changed = watched.changed_files(known, out)
 
     // A request to stop makes reads fail, which doesn't mean that a file has changed.
@@ -269,11 +285,11 @@ fn report(exit_code: u8, message: Str) -> u8 {
 }
 
 // Runs the review, says how it ended, and returns the exit code.
-fn run(known: Grid, start: Draft, out: cli.File, watched: Watch) -> u8 {
-  claim after review_and_write(_, _, _, _, _) failed _ { Backup.hand_over called }
+fn run(known: Grid, in_service: InService?, start: Draft, out: cli.File, watched: Watch) -> u8 {
+  claim after review_and_write(_, _, _, _, _, _) failed _ { Backup.hand_over called }
 
   var edits = Backup.new()
-  review_and_write(known, start, out, watched, edit edits) catch stop {
+  review_and_write(known, in_service, start, out, watched, edit edits) catch stop {
     exit_code = match stop {
       :no_editor => report(2, "set VISUAL or EDITOR to the editor that you want to use")
       :abandoned => report(1, "nothing was written")
@@ -309,7 +325,7 @@ fn main() -> u8 {
   (exit_code, received) = sockets.until_signal(
     [:hup, :int, :quit, :term],
     5s,
-    () => run(known, start, options.out, watched),
+    () => run(known, in_service, start, options.out, watched),
   )
   if received is some(signal) { Signals.exit_with_signal(signal) }
   exit_code

@@ -853,11 +853,30 @@ const carried_table = """
 
   """
 
+const two_changes = """
+  Changes from the table in service: 2
+  New Estate: new -> not dropped
+  Old Quay: not dropped -> retired
+
+  """
+
+// Returns what follows the summary's last row.
+fn after_summary(text: Str) -> Text {
+  (_, some(rest)) = text.cut_text("\n  all ") else panic("there's no summary")
+  rest.cut('\n').1 else ""
+}
+
+// The file has the run's whole summary, which ends with this list, and then this table.
+fn expect_revision(file: Str, run: CommandResult, list: Str, table: Str) {
+  expect run.exit_code == 0 and after_summary(run.stdout) == list
+  summary = run.stdout.lines().map(line => "#> {line}\n").join("")
+  expect read_file(file) == "#> Block table for review\n#>\n{summary}#>\n{table}"
+}
+
 test "the table in service is carried forward, and can be accepted as it is" with scenarios {
   a_year_later([Visit {}], () => {
-    expect run_command(revise, input: "y\n").exit_code == 0
+    expect_revision("new.txt", run_command(revise, input: "y\n"), two_changes, carried_table)
     expect shown(0).starts_with("#> This table passes every check.\n")
-    expect read_file("new.txt")?.ends_with("#>\n{carried_table}") == true
     expect read_file("old.txt") == last_years_table
   })
 }
@@ -866,5 +885,63 @@ test "with --from too, nothing is carried forward" with scenarios {
   a_year_later([Visit {}], () => {
     expect run_command("{revise} --from old.txt").exit_code == 1
     expect draft.read(shown(0)) == draft.read(last_years_table)
+  })
+}
+
+test "a revision is resumed with its changes counted from the table in service" with scenarios {
+  mended = carried_table
+    .replace("Clinic      B2  2", "Clinic - -")
+    .replace("New Estate  -   -", "New Estate B2 2")
+    .replace("B1  1", "A 1")
+  four_changes = """
+    Changes from the table in service: 4
+    Clinic: B2 stage 2 -> not dropped
+    Mill Road: B1 stage 1 -> A stage 1
+    New Estate: new -> B2 stage 2
+    Old Quay: not dropped -> retired
+
+    """
+
+  a_year_later([Visit { saves: mended }, Visit {}], () => {
+    write_file("feeders.csv", this_years_feeders.replace("Clinic,9,no", "Clinic,9,yes"))
+    first = run_command(revise, input: "n\n")
+    expect shown(0).starts_with("#> This table has 1 problem.\n")
+    expect shown(0).contains("\nClinic      B2  2       9\n#> ^ Clinic is essential")
+    expect first.exit_code == 1 and after_summary(first.stdout) == four_changes
+    expect read_file("new.txt") is none
+
+    second = run_command("{revise} --from {backup_named_in(first.stderr)}", input: "y\n")
+    expect_revision("new.txt", second, four_changes, mended)
+  })
+}
+
+test "a revision that's revised again in place has no changes, and the same lines" with scenarios {
+  a_year_later([Visit {}, Visit {}], () => {
+    expect run_command(revise, input: "y\n").exit_code == 0
+    again = run_command("feeders.csv bands.csv --revise new.txt --out new.txt", input: "y\n")
+    expect_revision("new.txt", again, "Changes from the table in service: 0\n", carried_table)
+  })
+}
+
+test "a control character is replaced alike in the list that's shown and the one that's written"
+    with scenarios {
+  a_year_later([Visit {}], () => {
+    write_file("old.txt", last_years_table.replace("Old Quay", "Old\u{1b}[2KQuay"))
+    expect_revision(
+      "new.txt",
+      run_command(revise, input: "y\n"),
+      two_changes.replace("Old Quay", "Old\u{fffd}[2KQuay"),
+      carried_table.replace("Old Quay", "Old\u{1b}[2KQuay"),
+    )
+  })
+}
+
+test "the list of changes is on the terminal that asks, wherever the output goes" with scenarios {
+  a_year_later([Visit {}], () => {
+    is_piped = each(false, true)
+    process = start_command(revise, has_piped_output: is_piped, has_terminal: true)
+    expect becomes_true(5s, () => process.terminal_output().contains("for review?"))
+    expect after_summary(process.terminal_output().replace("\r\n", "\n")).starts_with(two_changes)
+    if is_piped { expect after_summary(process.stdout()) == two_changes }
   })
 }

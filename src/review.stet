@@ -1,8 +1,10 @@
 // Checks a draft's text, and writes what the engineer and the reviewers see.
+import ./changes
 import ./draft { Annotations, Draft }
 import ./grid { Grid }
 import ./rows { Row }
 import ./rules
+import ./service { InService }
 import ./shares
 
 // `line` is the index of the faulty line, or none if the fault is in what the table leaves out.
@@ -143,15 +145,26 @@ pub spec fn has_summary(text: Str, shown: Str, table_size: Int) -> Bool {
 }
 
 // Returns the file to write: the engineer's lines, below the summary that they confirmed.
-pub fn for_reviewers(known: Grid, table: Draft) -> Text {
+pub fn for_reviewers(known: Grid, in_service: InService?, table: Draft) -> Text {
   claim draft.read(result).lines == table.lines
-  claim has_summary(result, shares.summary(known, rows_in(table.lines)), table.lines.size)
+  claim has_summary(result, last_summary(known, in_service, table), table.lines.size)
 
   var top: List<Text> = [""]
-  top.append(summary(known, table).lines().map(line => Text(line)))
+  top.append(last_summary(known, in_service, table).lines().map(line => Text(line)))
   top.push("")
   table.annotated(Annotations { title: "Block table for review", top })
 }
 
 // Returns each stage's share of system load, beside its target.
 pub fn summary(known: Grid, table: Draft) -> Text { shares.summary(known, rows_in(table.lines)) }
+
+// Returns what the last question is about: the summary, and in a revision the list of changes.
+pub fn last_summary(known: Grid, in_service: InService?, table: Draft) -> Text {
+  claim result == match in_service {
+    none => shares.summary(known, rows_in(table.lines))
+    some(was) => "{shares.summary(known, rows_in(table.lines))}{changes.list(changes.between(was, rows_in(table.lines)))}"
+  }
+
+  was = in_service else return summary(known, table)
+  "{summary(known, table)}{changes.list(changes.between(was, rows_in(table.lines)))}"
+}
