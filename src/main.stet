@@ -267,7 +267,7 @@ fn approve_and_write(
     replaces = io.exists(out.path())
     if not approve(known, in_service, table, out, replaces) { fail Stop.abandoned }
     text = review.for_reviewers(known, in_service, table)
-    changed = watched.changed_files(known, out)
+    changed = watched.changed_files(known, in_service, out)
 
     // A request to stop makes reads fail, which doesn't mean that a file has changed.
     if tasks.is_canceled() { fail Stop.interrupted }
@@ -311,7 +311,7 @@ fn run(known: Grid, in_service: InService?, start: Draft, out: cli.File, watched
 
 fn main() -> u8 {
   options = cli.read<Options>("block-review") catch e { return cli.report(e) }
-  watched = Watch.new(options.feeders, options.bands, options.out) catch e {
+  watched = Watch.new(options.feeders, options.bands, options.revise, options.out) catch e {
     return report(2, e.unquoted())
   }
 

@@ -945,3 +945,91 @@ test "the list of changes is on the terminal that asks, wherever the output goes
     if is_piped { expect after_summary(process.stdout()) == two_changes }
   })
 }
+
+const revise_in_place = "feeders.csv bands.csv --revise old.txt --out old.txt"
+
+// The run names the file once, and nothing else, writes nothing and offers the table.
+fn expect_revision_stopped(file: Str, run: CommandResult) {
+  expect run.exit_code == 3 and run.stderr.count("changed during the review") == 1
+  expect run.stderr.contains("block-review: {file} changed during the review")
+  expect read_file(backup_named_in(run.stderr)) == carried_table
+  expect read_file("new.txt") is none
+}
+
+// Ways to change what the table in service gives, or to have it refused.
+table Resetting     | from: Str       | to: Str {
+  new_block         | "B2"            | "B3"
+  new_stage         | "B2  2"         | "B2  3"
+  now_spared        | "B2  2"         | "-  -"
+  retired_is_placed | "Quay    -   -" | "Quay B2 2"
+  new_row           | "Town"          | "New Estate - - 9.5\nTown"
+  lost_row          | "Old Quay"      | "# Old Quay"
+  new_spelling      | "HARBOUR"       | "Harbour"
+  repeated_row      | "Town"          | "Town - - 66\nTown"
+  bad_load          | "66.000"        | "many"
+}
+
+test "any change to what the table in service gives stops the review" with scenarios {
+  a_year_later([Visit { lingers: true }], () => {
+    resetting = each(Resetting.all)
+    changed = last_years_table.replace(resetting.from, resetting.to)
+    arguments = each(revise, revise_in_place)
+    run = say_yes_after(each(Pause.all), arguments, () => write_file("old.txt", changed))
+    expect_revision_stopped("old.txt", run)
+    expect read_file("old.txt") == changed
+  })
+}
+
+test "a table in service that's removed stops the review, even if it's --out" with scenarios {
+  a_year_later([Visit { lingers: true }], () => {
+    arguments = each(revise, revise_in_place)
+    run = say_yes_after(each(Pause.all), arguments, () => scenarios.remove_file("old.txt"))
+    expect_revision_stopped("old.txt", run)
+    expect read_file("old.txt") is none
+  })
+}
+
+test "its comments, loads and order can change, unless it's also --out" with scenarios {
+  a_year_later([Visit { lingers: true }], () => {
+    changed = each(
+      "# checked\n{last_years_table.replace("66.000", "61")}",
+      last_years_table.lines().reversed().join("\n"),
+    )
+
+    arguments = each(revise, revise_in_place)
+    run = say_yes_after(each(Pause.all), arguments, () => write_file("old.txt", changed))
+    expect read_file("old.txt") == changed
+    if arguments == revise {
+      expect_revision("new.txt", run, two_changes, carried_table)
+    } else {
+      expect_revision_stopped("old.txt", run)
+    }
+  })
+}
+
+test "it's named once if it's --out under another name, and beside --out if it isn't"
+    with scenarios {
+  a_year_later([Visit { lingers: true }], () => {
+    (out, named) = each(("./old.txt", "./old.txt"), ("new.txt", "old.txt new.txt"))
+    run = say_yes_after(:in_editor, revise.replace("new.txt", out), () => {
+      for file in ["old.txt", "new.txt"] { write_file(file, other_table) }
+    })
+
+    expect run.exit_code == 3
+    expect run.stderr.lines()
+        .filter_map(line => line.strip_suffix(" changed during the review"))
+        .map(line => line.trim_prefix("block-review: "))
+        .join(" ")
+      == named
+  })
+}
+
+test "a revision stops if another has replaced the table in service first" with scenarios {
+  a_year_later([Visit {}, Visit {}], () => {
+    slow = start_command(each(revise, revise_in_place))
+    expect becomes_true(5s, () => slow.stderr().contains("for review?"))
+    quick = run_command(revise_in_place, input: "y\n")
+    expect_revision_stopped("old.txt", say_yes(slow))
+    expect_revision("old.txt", quick, two_changes, carried_table)
+  })
+}

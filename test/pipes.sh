@@ -23,7 +23,15 @@ cat feeders.csv > pipe &
 review 0 : pipe bands.csv -o table.txt
 cat bands.csv > pipe &
 review 0 : feeders.csv pipe -o table.txt
+cat table.txt > pipe &
+review 0 : feeders.csv bands.csv --revise pipe -o revised.txt
+grep -qx '#> Changes from the table in service: 0' revised.txt
 rm table.txt
+
+# The table in service is named once, though --out is a link to it.
+ln -s revised.txt link
+review 3 'echo Farm - - 0 >> revised.txt' feeders.csv bands.csv --revise revised.txt -o link
+test "$(grep -c 'changed during the review' messages)" -eq 1
 
 # The other input is still read again.
 cat bands.csv > pipe &
