@@ -36,3 +36,28 @@ END {
   for (i = 1; i <= 20; i++) if (shed[i] * 10000 < total * 300 || shed[i] * 10000 > total * 301) wrong = 1
   exit wrong
 }' table.txt
+
+# A year later, every line of the table in service has another spelling and load. A fifth of the
+# feeders are new, as many are retired, and the engineer renames every block.
+awk '/^Feeder / { print ($2 % 5 ? "FEEDER" : "Gone"), $2, $3, $4, $5 + 1 }' table.txt > old.txt
+sed 's/ B/ C/' table.txt > renamed.txt
+cat > editor <<'END'
+cp "$1" carried
+cat renamed.txt > "$1"
+END
+
+echo yes | VISUAL='sh ./editor' "$PROGRAM" feeders.csv bands.csv --revise old.txt -o new.txt > summary
+test "$(grep -c '^# retired: Gone ' carried)" -eq 20000
+awk '/^Feeder / { print $2, ($2 % 5 ? $3 " " $4 : "- -"), $5 }' table.txt | sort > expected
+awk '/^Feeder / { print $2, $3, $4, $5 }' carried | sort | cmp - expected
+
+# Work out the list again, with none of the program's code.
+awk '/^Feeder / {
+  from = $3 == "-" ? "not dropped" : $3 " stage " $4
+  to = $3 == "-" ? from : "C" substr(from, 2)
+  if ($2 % 5 == 0) print "Feeder " $2 ": new -> " to "\nGone " $2 ": " from " -> retired"
+  else if (from != to) print "Feeder " $2 ": " from " -> " to
+}' table.txt | LC_ALL=C sort -t : -k 1,1 > expected
+grep -qx "Changes from the table in service: $(grep -c . expected)" summary
+sed '1,/^Changes from/d' summary | cmp - expected
+sed -n 's/^#> \(.* -> .*\)/\1/p' new.txt | cmp - expected
