@@ -4,32 +4,111 @@ import ./draft { Draft }
 import ./grid { Grid }
 import ./rows { Row }
 import ./service { InService }
+import ./spacing
+
+spec fn reads_as(line: Text, row: Row) -> Bool {
+  if rows.read_line(line) returns found { found == :row(row) }
+}
+
+// A known feeder keeps its place, and gets today's spelling and load. Any other is commented out.
+// Every other line is kept, and so is one that's already right.
+spec fn is_carried(known: Grid, line: Text, carried: Text) -> Bool {
+  :row(was) = rows.read_line(line) else return carried == line
+  key = grid.resemblance_key(was.feeder)
+  (every name, feeder in known.feeders {
+    if grid.resemblance_key(name) == key {
+      reads_as(carried, Row { feeder: name, place: was.place, load: feeder.load })
+        and if was.feeder == name and was.load == feeder.load { carried == line }
+    }
+  })
+    and if (every name, _ in known.feeders { grid.resemblance_key(name) != key }) {
+      carried.bytes == "# retired: ".bytes + line.bytes
+    }
+}
+
+// The line has a known feeder that the table in service lacks, and doesn't drop it.
+spec fn is_new(known: Grid, in_service: InService, line: Text) -> Bool {
+  any name, feeder in known.feeders {
+    reads_as(line, Row { feeder: name, place: none, load: feeder.load })
+      and not in_service.settings.has(grid.resemblance_key(name))
+  }
+}
 
 pub fn forward(known: Grid, in_service: InService) -> Draft {
-  today = unplaced_rows(known)
-  var lines = in_service.table.lines.map(line => carry_line(today, line))
+  proved require grid.has_usable_names(known.feeders)
+  spec was = in_service.table.lines
+  claim result.lines.size >= was.size
+  claim every at, line in was { is_carried(known, line, result.lines[at]) }
+  claim every line in result.lines[was.size..] { is_new(known, in_service, line) }
+
+  names = names_by_key(known)
+  var lines = List<Text>()
+  for done, line in in_service.table.lines {
+    invariant lines.size == done
+    invariant every at, carried in lines {
+      draft.is_own_line(carried) and is_carried(known, was[at], carried)
+    }
+
+    lines.push(carry_line(known, names, line))
+  }
+
+  draft.of(lines + new_lines(known, names, in_service))
+}
+
+// Each known feeder's name is there under its resemblance key, and there are no others.
+spec fn indexes(names: Map<Text, Text>, known: Grid) -> Bool {
+  (every name, _ in known.feeders { names.get(grid.resemblance_key(name)) == name })
+    and every key, name in names {
+      key == grid.resemblance_key(name) and known.feeders.has(name) and grid.is_name(name.bytes)
+    }
+}
+
+// The names are in the feeder file's order.
+fn names_by_key(known: Grid) -> Map<Text, Text> {
+  proved require grid.has_usable_names(known.feeders)
+  claim indexes(result, known)
+
+  var names = Map<Text, Text>()
+  for name, _ in known.feeders {
+    invariant every key, seen in names {
+      key == grid.resemblance_key(seen) and known.feeders.has(seen) and grid.is_name(seen.bytes)
+    }
+
+    invariant every seen, _ in known.feeders {
+      if not _rest.has(seen) { names.get(grid.resemblance_key(seen)) == seen }
+    }
+
+    names[grid.resemblance_key(name)] = name
+  }
+
+  names
+}
+
+fn carry_line(known: Grid, names: Map<Text, Text>, line: Text) -> Text {
+  proved require indexes(names, known) and draft.is_own_line(line)
+  claim draft.is_own_line(result) and is_carried(known, line, result)
+
+  :row(was) = rows.read_line(line) else return line
+  name = names.get(grid.resemblance_key(was.feeder)) else return "# retired: {line}"
+  row = Row { feeder: name, place: was.place, load: known.feeders[name].load }
+  proof spacing.words_are_intact(line.bytes)
+  if row == was { line } else { rows.write_like(line, row) }
+}
+
+fn new_lines(known: Grid, names: Map<Text, Text>, in_service: InService) -> List<Text> {
+  proved require indexes(names, known)
+  claim every line in result { draft.is_own_line(line) and is_new(known, in_service, line) }
+
   last_row = in_service.table.lines.last_where(line => rows.read_line(line) is :row(_))
     else panic("a table in service has a row")
-  for key, row in today {
-    if not in_service.settings.has(key) { lines.push(rows.write_like(last_row, row)) }
+  var lines = List<Text>()
+  for key, name in names {
+    invariant every line in lines { draft.is_own_line(line) and is_new(known, in_service, line) }
+
+    if in_service.settings.has(key) { continue }
+    row = Row { feeder: name, place: none, load: known.feeders[name].load }
+    lines.push(rows.write_like(last_row, row))
   }
 
-  draft.of(lines)
-}
-
-// Returns a row for each known feeder, by its resemblance key, in the feeder file's order.
-fn unplaced_rows(known: Grid) -> Map<Text, Row> {
-  var today = Map<Text, Row>()
-  for name, feeder in known.feeders {
-    today[grid.resemblance_key(name)] = Row { feeder: name, place: none, load: feeder.load }
-  }
-
-  today
-}
-
-fn carry_line(today: Map<Text, Row>, line: Text) -> Text {
-  :row(was) = rows.read_line(line) else return line
-  unplaced = today.get(grid.resemblance_key(was.feeder)) else return "# retired: {line}"
-  row = Row { ..unplaced, place: was.place }
-  if row == was { line } else { rows.write_like(line, row) }
+  lines
 }

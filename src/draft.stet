@@ -7,9 +7,11 @@ pub const marker = "#>"
 
 // The lines of a table, with none of the tool's comments.
 pub type Draft { pub readonly lines: List<Text> }
-  claim every line in @lines {
-    is_whole_line(line.bytes) and line.trim_end() == line and not is_annotation(line)
-  }
+  claim every line in @lines { is_own_line(line) }
+
+pub spec fn is_own_line(line: Str) -> Bool {
+  is_whole_line(line.bytes) and line.trim_end() == line and not is_annotation(line)
+}
 
 // `title` and `top` go above the table. `under` has the comments for each line, by its index.
 pub data Annotations { title: Text, top: List<Text> = [], under: Map<Size, List<Text>> = Map() }
@@ -51,7 +53,11 @@ pub fn read(text: Str) -> Draft {
   Draft { lines: stripped(lines) }
 }
 
-pub fn of(take lines: List<Text>) -> Draft { Draft { lines } }
+pub fn of(take lines: List<Text>) -> Draft {
+  proved require every line in lines { is_own_line(line) }
+
+  Draft { lines }
+}
 
 // The line of the file, counting from 1, that `read` puts at this index.
 pub fn line_number(text: Str, index: Size) -> Size {

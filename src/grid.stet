@@ -2,6 +2,7 @@
 // judged against these, and can't change them.
 import unicode
 import ./sheet { BadInput, Sheet }
+import ./spacing
 
 // The limit is more than the whole world's load. It's only here to keep the arithmetic in range.
 pub const max_megawatts = 10_000_000
@@ -80,6 +81,20 @@ pub fn resemblance_key(name: Str) -> Text {
   unicode.name_key(unicode.words(visible).join(" "))
 }
 
+// A table's line can start with this, and is then read as a row with just this name.
+pub spec fn is_name(name: [u8]) -> Bool {
+  opaque
+  spacing.is_phrase(name) and spacing.is_intact(name) and name[0] != '#'
+}
+
+pub spec fn has_usable_names(feeders: Map<Text, Feeder>) -> Bool {
+  every one, _ in feeders {
+    is_name(one.bytes) and every other, _ in feeders {
+      if one != other { resemblance_key(one) != resemblance_key(other) }
+    }
+  }
+}
+
 // Reads a CSV file with the columns feeder, load_mw and essential.
 pub fn read_feeders(text: Str) -> Map<Text, Feeder> {
   // There's a feeder for each record, and no other.
@@ -100,10 +115,16 @@ pub fn read_feeders(text: Str) -> Map<Text, Feeder> {
     }
   }
 
+  // Each name can be written in a table.
+  claim if succeeds {
+    every name, _ in result { is_name(name.bytes) }
+  }
+
   file = sheet.read(text)
   var feeders = Map<Text, Feeder>(), index_by_key = Map<Text, Size>()
   for index in 0..file.records.size {
     invariant feeders.size == index
+    invariant every name, _ in feeders { is_name(name.bytes) }
     invariant every at, entry in feeders.entry_list() {
       gives_feeder(file, at, entry.key, entry.value)
     }
@@ -138,6 +159,11 @@ pub fn read_feeders(text: Str) -> Map<Text, Feeder> {
 
 fn read_name(file: Sheet, index: Size) -> Text {
   require index < file.records.size
+  claim if succeeds {
+    is_name(result.bytes)
+      and file.cell(index, "feeder") returns spelled
+      and result == spelled.words().list().join(" ")
+  }
 
   // A table's columns are separated by spaces, so it can't tell one space in a name from two.
   name = file.cell(index, "feeder").words().list().join(" ")
@@ -154,6 +180,7 @@ fn read_name(file: Sheet, index: Size) -> Text {
     fail file.refusal(index, "the name has U+FFFD, which stands for a character that was lost")
   }
 
+  proof spacing.joined_words_are_a_phrase(file.cell(index, "feeder").bytes.word_list())
   name
 }
 

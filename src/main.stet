@@ -60,6 +60,17 @@ claim before write_table(_, _, _, _) {
       or after approve(_, _, _, _, _) returned _ { has_read_bands(options.bands, known) })
 }
 
+// The table in service is the one that --revise names. It's read again too, and still gives the
+// settings that the changes were counted from.
+claim before write_table(_, _, _, _) {
+  last read_in_service(options) returned in_service and match (options.revise, in_service) {
+    (some(file), some(was)) => is_not_plain(file)
+      or after approve(_, _, _, _, _) returned _ { has_read_settings(file, was) }
+    (none, none) => true
+    _ => false
+  }
+}
+
 spec fn is_not_plain(file: cli.File) -> Bool {
   any io.stat(path) returned some(stat) { path == file.path() and stat.kind != :file }
 }
@@ -73,6 +84,12 @@ spec fn has_read_feeders(file: cli.File, known: Grid) -> Bool {
 spec fn has_read_bands(file: cli.File, known: Grid) -> Bool {
   any io.read_text(path, _) returned text {
     path == file.path() and grid.read_bands(text) returns bands and bands == known.bands
+  }
+}
+
+spec fn has_read_settings(file: cli.File, was: InService) -> Bool {
+  any io.read_text(path, _) returned text {
+    path == file.path() and service.read(text) returns now and now.settings == was.settings
   }
 }
 
@@ -136,6 +153,10 @@ fn read_grid(options: Options) -> Grid {
 }
 
 fn read_in_service(options: Options) -> InService? {
+  claim if succeeds and options.revise is some(file) {
+    result is some(was) and has_read_settings(file, was)
+  }
+
   file = try options.revise
   service.read(read_input(file)) catch sheet.BadInput(e) {
     fail Refusal { message: "{file.text()}: {e.message}" }
@@ -143,6 +164,8 @@ fn read_in_service(options: Options) -> InService? {
 }
 
 fn first_draft(known: Grid, file: cli.File?, in_service: InService?) -> Draft {
+  proved require grid.has_usable_names(known.feeders)
+
   match (file, in_service) {
     (some(named), _) => draft.read(read_input(named))
     (none, some(table)) => carry.forward(known, table)

@@ -4,6 +4,7 @@
 //     Hospital   -   -  70.000
 import unicode
 import ./grid { Load, Megawatts }
+import ./spacing
 
 pub type Stage = Int where it >= 1
 pub data Place { block: Text, stage: Stage }
@@ -98,16 +99,39 @@ pub fn write_lines(rows: [Row]) -> List<Text> {
   text.lines().map(line => Text(line))
 }
 
+// Such a row can be written as a line that reads back.
+pub spec fn is_writable(row: Row) -> Bool {
+  grid.is_name(row.feeder.bytes)
+    and if row.place is some(place) {
+      place.block != "-"
+        and spacing.is_word(place.block.bytes)
+        and spacing.is_intact(place.block.bytes)
+    }
+}
+
 // Returns the row as a line whose columns are those of `model`, another row's line, where there's
 // room. As in `write_lines`, the stage and the load are lined up at their ends.
 pub fn write_like(model: Str, row: Row) -> Text {
+  proved require is_writable(row)
+  claim if read_line(result) returns found { found == :row(row) }
+  claim not is_remark(result)
+  claim not result.has('\n') and not result.has('\r') and result.trim_end() == result
+
   to_stage = before_last_word(model).trim_end()
   to_block = before_last_word(to_stage).trim_end()
   cells = row.cells()
-  var line = "{model[..model.bytes.skip(0, padding)]}{cells[0]}"
+  indent = model[..model.bytes.skip(0, padding)]
+  var line = "{indent}{cells[0]}"
+  proof spacing.leading_gap_is_skipped(indent.bytes, cells[0].bytes)
+  proof spacing.gap_keeps_intact([], indent.bytes, cells[0].bytes)
   add_cell(edit line, cells[1], to_block, :left)
   add_cell(edit line, cells[2], to_stage, :right)
   add_cell(edit line, cells[3], model, :right)
+  prove line.bytes.word_list()
+    == row.feeder.bytes.word_list() + [cells[1].bytes, cells[2].bytes, cells[3].bytes]
+  prove spells(line.words().list(), row)
+  prove not line.is_blank()
+  prove not is_remark(line)
   line
 }
 
@@ -117,18 +141,30 @@ fn before_last_word(text: Str) -> Str {
   unicode.split_suffix_where(text, char => char is not ' ' | '\t' | '\u{c}').0
 }
 
-// Lines the cell up with the last word of `model`.
 fn add_cell(edit line: Text, cell: Str, model: Str, side: unicode.Align) {
+  proved require spacing.is_word(cell.bytes) and spacing.is_intact(cell.bytes)
+  proved require spacing.is_intact(line.bytes) and not line.has('\n') and not line.has('\r')
+  claim spacing.is_intact(line.bytes) and not line.has('\n') and not line.has('\r')
+  claim line.bytes.word_list() == (old line).bytes.word_list() + [cell.bytes]
+  claim line.starts_with(old line) and line.ends_with(cell)
+
+  gap = gap_before(cell, line, model, side)
+  proof spacing.word_is_added(line.bytes, gap.bytes, cell.bytes)
+  proof spacing.gap_keeps_intact(line.bytes, gap.bytes, cell.bytes)
+  line.add("{gap}{cell}")
+}
+
+// Returns what to add to the line so that the cell lines up with the last word of `model`.
+fn gap_before(cell: Str, line: Str, model: Str, side: unicode.Align) -> Text {
+  claim result.size > 0 and spacing.is_gap(result.bytes)
+
   before = before_last_word(model)
   gap = before[before.trim_end_chars(padding).size..]
+  if gap.has('\t') { return gap }  // Only the editor knows how wide a tab is.
   column = match side {
     :left => unicode.display_width(before)
     :right => unicode.display_width(model) - unicode.display_width(cell)
   }
 
-  // Only the editor knows how wide a tab is.
-  line.add(
-    if gap.has('\t') { gap } else { " ".repeat(max(column - unicode.display_width(line), 1)) }
-  )
-  line.add(cell)
+  " ".repeat(max(column - unicode.display_width(line), 1))
 }
