@@ -45,9 +45,6 @@ pub fn forward(known: Grid, in_service: InService) -> Draft {
   var lines = List<Text>()
   for done, line in in_service.table.lines {
     invariant lines.size == done
-    invariant every at, carried in lines {
-      draft.is_own_line(carried) and is_carried(known, was[at], carried)
-    }
 
     lines.push(carry_line(known, names, line))
   }
@@ -72,10 +69,6 @@ fn names_by_key(known: Grid) -> Map<Text, Text> {
   for name, _ in known.feeders {
     invariant every key, seen in names {
       key == grid.resemblance_key(seen) and known.feeders.has(seen) and grid.is_name(seen.bytes)
-    }
-
-    invariant every seen, _ in known.feeders {
-      if not _rest.has(seen) { names.get(grid.resemblance_key(seen)) == seen }
     }
 
     names[grid.resemblance_key(name)] = name

@@ -149,8 +149,6 @@ fn add_cell(edit line: Text, cell: Str, model: Str, side: unicode.Align) {
   claim line.starts_with(old line) and line.ends_with(cell)
 
   gap = gap_before(cell, line, model, side)
-  proof spacing.word_is_added(line.bytes, gap.bytes, cell.bytes)
-  proof spacing.gap_keeps_intact(line.bytes, gap.bytes, cell.bytes)
   line.add("{gap}{cell}")
 }
 

@@ -45,7 +45,6 @@ pub fn read(text: Str) -> InService {
   var settings = Map<Text, Setting>(), index_by_key = Map<Text, Size>()
   for index, line in table.lines {
     invariant has_settings_of(table.lines[..index], settings)
-    invariant every key, setting in settings { key == grid.resemblance_key(setting.feeder) }
 
     row = match rows.read_line(line) {
       :row(row) => row

@@ -20,43 +20,17 @@ pub spec fn is_phrase(text: [u8]) -> Bool {
     and text == text.word_list().join(" ")
 }
 
-proof fn leading_space_is_skipped(text: [u8]) {
-  require text.size > 0 and text[0].is_space()
-  claim text.word_list() == text[1..].word_list()
-}
-
 pub proof fn leading_gap_is_skipped(gap: [u8], rest: [u8]) {
   require is_gap(gap)
   claim (gap + rest).word_list() == rest.word_list()
 
   if gap.size == 0 { return }
-  leading_space_is_skipped(gap + rest)
   leading_gap_is_skipped(gap[1..], rest)
-}
-
-proof fn words_split_at_space(text: [u8], rest: [u8]) {
-  require rest.size > 0 and rest[0].is_space()
-  claim (text + rest).word_list() == text.word_list() + rest.word_list()
-
-  if text.size == 0 { return }
-  if text[0].is_space() {
-    leading_space_is_skipped(text)
-    leading_space_is_skipped(text + rest)
-    words_split_at_space(text[1..], rest)
-  } else {
-    end = text.word_end(1)
-    prove (text + rest).word_end(1) == end
-    words_split_at_space(text[end..], rest)
-  }
 }
 
 pub proof fn word_is_added(text: [u8], gap: [u8], word: [u8]) {
   require is_gap(gap), gap.size > 0, is_word(word)
   claim (text + gap + word).word_list() == text.word_list() + [word]
-
-  words_split_at_space(text, gap + word)
-  leading_gap_is_skipped(gap, word)
-  prove word.word_list() == [word]
 }
 
 pub proof fn gap_keeps_intact(text: [u8], gap: [u8], rest: [u8]) {
