@@ -160,9 +160,10 @@ pub fn summary(known: Grid, table: Draft) -> Text { shares.summary(known, rows_i
 
 // Returns what the last question is about: the summary, and in a revision the list of changes.
 pub fn last_summary(known: Grid, in_service: InService?, table: Draft) -> Text {
+  spec listed = rows_in(table.lines)
   claim result == match in_service {
-    none => shares.summary(known, rows_in(table.lines))
-    some(was) => "{shares.summary(known, rows_in(table.lines))}{changes.list(changes.between(was, rows_in(table.lines)))}"
+    none => shares.summary(known, listed)
+    some(was) => "{shares.summary(known, listed)}{changes.list(changes.between(was, listed))}"
   }
 
   was = in_service else return summary(known, table)
