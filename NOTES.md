@@ -1,9 +1,18 @@
 # Notes
 
 ## Open questions about the spec
-1. **Has the table in service changed if a name in it is only respelled during the review,** as from
-   HARBOUR to Harbour? It's taken to have, so the run stops. It has to give "the same names", and
-   spelling isn't among the things that are said not to count. The stop loses no edits.
+1. **Whose is a row that a former name and another name both point to?** The ticket gives it to the
+   feeder with that former name. But that could take a known feeder's block away (rule 11), or list
+   a change under a name that another feeder's relay bears (rule 12). With the column left filled
+   in, two feeders that swapped names would swap blocks at every revision, with no change listed. So
+   if a row has a feeder's former name, the run is refused with exit 2, even with `--from`, when:
+   - the feeder has no row of its own, and another feeder has that name, today or as its former name
+   - the feeder has a row of its own too. The exception is a name that has been used again: if the
+     other row has a known feeder's name, and no further row has that feeder's former name, each
+     keeps its own row.
+
+   To go on, empty the former name, and if the rename is real, give the row today's name by hand.
+   Should a swap, a split or a renumbering (1 to 2, and 2 to 3) be carried forward some other way?
 
 ## Rules that must always hold
 1. An accepted table lists every known feeder exactly once, at its known load, and no other feeder.
@@ -23,6 +32,7 @@
 12. The list of changes that I confirm is the one that's written. Making just those changes to the
     table in service, as it stands after my yes, gives every feeder its block and stage in the
     written table.
+13. A feeder that's only renamed keeps its block and stage, and gives the crews no work.
 
 ## Other rules
 - System load is the typical load of all known feeders, essential ones included. Load that's on no
@@ -31,6 +41,8 @@
 - A block trips as one, so it has one stage. A stage may have several blocks.
 - A load can't be changed in the table. It has to equal the one in the feeder file.
 - Both ends of a band are inside it. A share is rounded only where it's shown.
+- A former name's spaces are read as a feeder name's are, and it's refused for the same characters,
+  with or without `--revise`. A cell that has only spaces is empty.
 - In a table, names of feeders and blocks are case-sensitive. A feeder's name may have spaces, and a
   run of them counts as one. It can't start with `#` or have a control character. A block's name is
   one word.
@@ -55,10 +67,12 @@
   they can't be, as on a terminal that refuses raw mode, the answer is no.
 - The question says when `--out` would replace a file. One that appears after it's asked isn't
   replaced. `--out` can't be the feeder or band file.
-- After the yes, an input has changed if it gives other feeders, loads, essential marks or bands,
-  even if the table would still pass, or if it can no longer be read or accepted. So has a plain
-  file that a pipe has replaced. Every file that has changed is named, `--out` too, and the table
-  is offered for `--from` even if it wasn't edited.
+- After the yes, an input has changed if it gives other feeders, former names, loads, essential
+  marks or bands, even if the table would still pass, or if it can no longer be read or accepted. So
+  has a plain file that a pipe has replaced. Every file that has changed is named, `--out` too, and
+  the table is offered for `--from` even if it wasn't edited.
+- A name that's only respelled during the review has changed, whether it's in the table in service
+  or is a former name. Former names count even without `--revise`.
 - `--out` is compared by its contents, so one that's there and can't be read is refused at the
   start. A device, `/dev/stdout`, `/dev/stderr` and `/dev/fd/N` are written to, and not compared.
 - The written file is the engineer's lines as they were saved, less trailing spaces, below the
@@ -79,12 +93,13 @@
   It's refused, even with `--from`, if it can't be read, has no rows, has a line that can't be read,
   or has two names that are equal or resemble each other. The first such line is reported, counting
   the tool's comments too.
-- A carried line is only rewritten if its spelling or load is wrong. A run of spaces in a name isn't
-  another spelling, and 9 is the same load as 9.000.
+- A carried line is only rewritten if its name, spelling or load is wrong. A run of spaces in a name
+  isn't another spelling, and 9 is the same load as 9.000.
 - A rewritten line keeps its indent, the column where its block starts, and those where its stage
   and its load end. Where there's no room, cells are one space apart. A gap with a tab in it stays
   as it is. New feeders take the columns of the last row of the table in service.
-- In the list of changes, a retired feeder is spelled as in the table in service. A control
-  character in its name, or in a block's, is shown and written as U+FFFD.
+- In the list of changes, a retired feeder and a renamed feeder's old name are spelled as in the
+  table in service. A control character in either, or in a block's name, is shown and written as
+  U+FFFD. A renamed feeder is sorted by today's name.
 - If the table in service is also `--out`, under any name, a stop names it once, as `--out` does.
   If it has been removed, the run stops, and names it as `--revise` does.
