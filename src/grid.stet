@@ -18,7 +18,7 @@ const whole: Percent = 100
 // saves.
 pub const lost_character = "\u{fffd}"
 
-pub data Feeder { load: Load, is_essential: Bool }
+pub data Feeder { load: Load, is_essential: Bool, former_name: Text? = none }
 
 // The share of system load that a stage has to shed. Both ends are inside the band.
 pub data Band { low: Share, high: Share }
@@ -59,7 +59,7 @@ pub fn Grid.most_load(self, band: Band) -> Megawatts {
   Megawatts.units(@system_load.units * band.high.units / whole.units)
 }
 
-// The record has this feeder's name and load, and says whether it's essential.
+// The record has this feeder's names and load, and says whether it's essential.
 spec fn gives_feeder(file: Sheet, index: Size, name: Text, feeder: Feeder) -> Bool {
   index < file.records.size
     and file.cell(index, "feeder") returns spelled
@@ -68,6 +68,15 @@ spec fn gives_feeder(file: Sheet, index: Size, name: Text, feeder: Feeder) -> Bo
     and Megawatts.read(load) == feeder.load
     and file.cell(index, "essential") returns answer
     and answer.lower_ascii() == if feeder.is_essential { "yes" } else { "no" }
+    and gives_former_name(file, index, feeder.former_name)
+}
+
+spec fn gives_former_name(file: Sheet, index: Size, name: Text?) -> Bool {
+  if not file.headings.has("former_name") { return name is none }
+  index < file.records.size
+    and file.cell(index, "former_name") returns spelled
+    and (name else "") == spelled.words().list().join(" ")
+    and name != ""
 }
 
 // Two names resemble each other if they have the same key. It ignores case, invisible characters,
@@ -95,7 +104,7 @@ pub spec fn has_usable_names(feeders: Map<Text, Feeder>) -> Bool {
   }
 }
 
-// Reads a CSV file with the columns feeder, load_mw and essential.
+// Reads a CSV file with the columns feeder, load_mw and essential, and perhaps former_name.
 pub fn read_feeders(text: Str) -> Map<Text, Feeder> {
   // There's a feeder for each record, and no other.
   claim if succeeds {
@@ -151,7 +160,7 @@ pub fn read_feeders(text: Str) -> Map<Text, Feeder> {
       else => fail file.refusal(index, "essential must be yes or no")
     }
 
-    feeders[name] = Feeder { load, is_essential }
+    feeders[name] = Feeder { load, is_essential, former_name: read_former_name(file, index) }
   }
 
   feeders
@@ -168,20 +177,33 @@ fn read_name(file: Sheet, index: Size) -> Text {
   // A table's columns are separated by spaces, so it can't tell one space in a name from two.
   name = file.cell(index, "feeder").words().list().join(" ")
   if name.is_empty() { fail file.refusal(index, "the feeder has no name") }
-  if name.starts_with("#") {
-    fail file.refusal(index, "a name can't start with #, as comments do")
-  }
+  if fault_in(name) is some(fault) { fail file.refusal(index, fault) }
+  proof spacing.joined_words_are_a_phrase(file.cell(index, "feeder").bytes.word_list())
+  name
+}
 
+fn read_former_name(file: Sheet, index: Size) -> Text? {
+  require index < file.records.size
+  claim if succeeds { gives_former_name(file, index, result) }
+
+  if not file.headings.has("former_name") { return none }
+  name = file.cell(index, "former_name").words().list().join(" ")
+  if fault_in(name) is some(fault) { fail file.refusal(index, "former_name: {fault}") }
+  if name.is_empty() { none } else { name }
+}
+
+// Says why a table couldn't have this name, if it couldn't.
+fn fault_in(name: Str) -> Text? {
+  if name.starts_with("#") { return "a name can't start with #, as comments do" }
   if name.char_list().any(char => char.is_unsafe_to_print()) {
-    fail file.refusal(index, "the name has a control character")
+    return "the name has a control character"
   }
 
   if name.contains(lost_character) {
-    fail file.refusal(index, "the name has U+FFFD, which stands for a character that was lost")
+    return "the name has U+FFFD, which stands for a character that was lost"
   }
 
-  proof spacing.joined_words_are_a_phrase(file.cell(index, "feeder").bytes.word_list())
-  name
+  none
 }
 
 // The record is the one for stage `index + 1`, and has this band.

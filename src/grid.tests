@@ -22,19 +22,21 @@ test "reads feeders as a spreadsheet exports them" {
 }
 
 test "any valid feeder file is accepted, with its columns in any order" (
-  listed: List<Feeder>,
+  listed: List<(Load, Bool, Int?)>,
   note: Text,
   is_reversed: Bool,
 ) {
   var expected = Map<Text, Feeder>()
-  var records: List<List<Text>> = [["feeder", "note", "load_mw", "essential"]]
-  for index, feeder in listed {
+  var records: List<List<Text>> = [["feeder", "note", "load_mw", "essential", "former_name"]]
+  for index, (load, is_essential, number) in listed {
+    feeder = Feeder { load, is_essential, former_name: number.map(was => "Lane, #{was}") }
     expected["Lane, #{index}"] = feeder
     records.push([
       "Lane, #{index}",
       note,
       "{feeder.load}",
       if feeder.is_essential { "yes" } else { "no" },
+      feeder.former_name else "",
     ])
   }
 
@@ -56,6 +58,13 @@ test "refuses a feeder that's unclear, or that a table couldn't name" {
     == "line 2: the name has U+FFFD, which stands for a character that was lost"
   expect feeders_error("A,{each("", "-1", "1.0001", "lots", "10000000.001")},no")
     == "line 2: load_mw must be a number from 0 to 10,000,000, with at most 3 decimals"
+}
+
+test "a former name's spaces are read as a name's are, and an empty cell means none" {
+  (cell, former_name) =
+    each(("\" Mill \t\nRoad  #2\"", some("Mill Road #2")), ("", none), ("\" \t\n\"", none))
+  feeders = read_feeders("feeder,load_mw,essential,former_name\nA,1,no,{cell}")
+  expect feeders["A"].former_name == former_name.map(name => Text(name))
 }
 
 table Letter | small: Str | capital: Str {

@@ -21,7 +21,7 @@ import ./watch { Watch }
 
 // Reviews a table of load-shedding blocks.
 data Options {
-  feeders: cli.File,  // a CSV file with the columns feeder, load_mw and essential
+  feeders: cli.File,  // a CSV file with feeder, load_mw, essential and perhaps former_name columns
   bands: cli.File,    // a CSV file with the columns stage, min_percent and max_percent
   out: cli.File,      // where to write the accepted table
   start: cli.File?,   // start from this table, and not from a new proposal

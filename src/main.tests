@@ -1033,3 +1033,70 @@ test "a revision stops if another has replaced the table in service first" with 
     expect_revision("old.txt", quick, two_changes, carried_table)
   })
 }
+
+const renamed_feeders = """
+  feeder,load_mw,essential,former_name
+  Mill Lane,10.5,no,Mill Road
+  Clinic,9,no,
+  Wharf,11,no,Harbour
+  Town,69.5,no,Market Square
+
+  """
+
+const table_with_old_names = """
+  # agreed with the council
+  Mill Road   B1  1  10.000
+  Clinic      B2  2   9.000
+  HARBOUR     -   -  11.000
+  Town        -   -  69.500
+
+  """
+
+fn after_renames(visits: [Visit], scene: fn()) {
+  a_year_later(visits, () => {
+    write_file("feeders.csv", renamed_feeders)
+    write_file("old.txt", table_with_old_names)
+    scene()
+  })
+}
+
+test "a former name that a table couldn't have is refused, with or without --revise"
+    with scenarios {
+  after_renames([], () => {
+    (feeders, reason) = each(
+      (
+        renamed_feeders.replace("Mill Road", "#2 Mill Road"),
+        "line 2: former_name: a name can't start with #, as comments do",
+      ),
+      (
+        renamed_feeders.replace("Harbour", "Har\u{1b}bour"),
+        "line 4: former_name: the name has a control character",
+      ),
+      (
+        renamed_feeders.replace("Harbour", "S\u{fffd}by"),
+        "line 4: former_name: the name has U+FFFD, which stands for a character that was lost",
+      ),
+      (
+        " Former_Name ,feeder,load_mw,essential\nMill Road,Mill Lane,10.5,no\n  ,Clinic,9,no\n"
+          + "  #Harbour,Wharf,11,no\n,Town,69.5,no\n",
+        "line 4: former_name: a name can't start with #, as comments do",
+      ),
+    )
+
+    write_file("feeders.csv", feeders)
+    expect run_command(each(revise, inputs), input: "y\n") == refusal("feeders.csv: {reason}")
+  })
+}
+
+test "a former name that's added during the review stops it, and an empty column doesn't"
+    with scenarios {
+  in_town([saves_and_lingers], () => {
+    cell = each("", "Surgery")
+    resaved = town_feeders
+      .replace("essential", "essential,former_name")
+      .replace(",no", ",no,")
+      .replace("Clinic,10,no,", "Clinic,10,no,{cell}")
+    run = say_yes_after(each(Pause.all), inputs, () => write_file("feeders.csv", resaved))
+    if cell == "" { expect run.exit_code == 0 } else { expect_stop_for("feeders.csv", run) }
+  })
+}
