@@ -13,6 +13,7 @@ import ./editing { Stop }
 import ./grid { Grid }
 import ./proposal
 import ./questions
+import ./renames
 import ./review
 import ./rows
 import ./service { InService }
@@ -41,7 +42,7 @@ Options is cli.Cli {
 claim before write_table(path, text, replaces, _) {
   last read_grid(options) returned known
     and (any cli.read<Options>(_, _, _, _, _) returned given { given == options })
-    and last read_in_service(options) returned in_service
+    and last read_in_service(options, known) returned in_service
     and last editing.edit_until_it_passes returned table
     and last approve(known, in_service, table, options.out, replaces) returned true
     and path == options.out.path()
@@ -63,7 +64,7 @@ claim before write_table(_, _, _, _) {
 // The table in service is the one that --revise names. It's read again too, and still gives the
 // settings that the changes were counted from.
 claim before write_table(_, _, _, _) {
-  last read_in_service(options) returned in_service and match (options.revise, in_service) {
+  last read_in_service(options, _) returned in_service and match (options.revise, in_service) {
     (some(file), some(was)) => is_not_plain(file)
       or after approve(_, _, _, _, _) returned _ { has_read_settings(file, was) }
     (none, none) => true
@@ -152,13 +153,17 @@ fn read_grid(options: Options) -> Grid {
   }
 }
 
-fn read_in_service(options: Options) -> InService? {
+fn read_in_service(options: Options, known: Grid) -> InService? {
   claim if succeeds and options.revise is some(file) {
     result is some(was) and has_read_settings(file, was)
   }
 
   file = try options.revise
-  service.read(read_input(file)) catch sheet.BadInput(e) {
+  {
+    in_service = service.read(read_input(file))
+    renames.check(known, in_service.settings)
+    in_service
+  } catch sheet.BadInput(e) {
     fail Refusal { message: "{file.text()}: {e.message}" }
   }
 }
@@ -340,7 +345,7 @@ fn main() -> u8 {
 
   known = read_grid(options) catch e { return report(2, e.message) }
   check_output(options) catch e { return report(2, e.message) }
-  in_service = read_in_service(options) catch e { return report(2, e.message) }
+  in_service = read_in_service(options, known) catch e { return report(2, e.message) }
   start = first_draft(known, options.start, in_service) catch e { return report(2, e.message) }
 
   // From here on there may be edits to keep, so a signal cancels the run before it ends it. An open

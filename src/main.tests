@@ -1100,3 +1100,20 @@ test "a former name that's added during the review stops it, and an empty column
     if cell == "" { expect run.exit_code == 0 } else { expect_stop_for("feeders.csv", run) }
   })
 }
+
+test "a row that could be either of two feeders is refused, even when resuming" with scenarios {
+  after_renames([], () => {
+    write_file("feeders.csv", renamed_feeders.replace("Harbour", "CLINIC"))
+    expect run_command(each(Text(revise), "{revise} --from old.txt"), input: "y\n") == refusal(
+      "old.txt: the row for Clinic could be feeder Clinic or feeder Wharf; "
+        + "give each row today's name, and empty the former_name of Wharf"
+    )
+  })
+}
+
+test "without --revise, a former name can be any feeder's" with scenarios {
+  after_renames([Visit {}], () => {
+    write_file("feeders.csv", renamed_feeders.replace("Harbour", each("CLINIC", "Mill Road")))
+    expect run_command(inputs, input: "y\n").exit_code == 0
+  })
+}

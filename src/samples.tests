@@ -25,6 +25,12 @@ pub fn sample_grid(bands: Str = bands_file) -> Grid {
   Grid.new(grid.read_feeders(feeders_file), grid.read_bands(bands))
 }
 
+// Each line is a feeder's name, a comma and its former name. Each load is 1 MW.
+pub fn grid_with_names(names: Str) -> Grid {
+  records = names.lines().map(line => "{line},1,no\n").join("")
+  Grid.new(grid.read_feeders("feeder,former_name,load_mw,essential\n{records}"), [])
+}
+
 pub fn rows_of(text: Str) -> List<Row> {
   text.lines().filter_map(line => match rows.read_line(line) {
     :row(row) => row
