@@ -2,6 +2,7 @@
 // pass.
 import ./draft { Draft }
 import ./grid { Grid }
+import ./renames
 import ./rows { Row }
 import ./service { InService }
 import ./spacing
@@ -10,7 +11,7 @@ spec fn reads_as(line: Text, row: Row) -> Bool {
   if rows.read_line(line) returns found { found == :row(row) }
 }
 
-// A known feeder keeps its place, and gets today's spelling and load. Any other is commented out.
+// A known feeder keeps its place, and gets today's name and load. Any other is commented out.
 // Every other line is kept, and so is one that's already right.
 spec fn is_carried(known: Grid, line: Text, carried: Text) -> Bool {
   :row(was) = rows.read_line(line) else return carried == line
@@ -41,7 +42,7 @@ pub fn forward(known: Grid, in_service: InService) -> Draft {
   claim every at, line in was { is_carried(known, line, result.lines[at]) }
   claim every line in result.lines[was.size..] { is_new(known, in_service, line) }
 
-  names = names_by_key(known)
+  names = names_by_key(known, in_service)
   var lines = List<Text>()
   for done, line in in_service.table.lines {
     invariant lines.size == done
@@ -52,7 +53,7 @@ pub fn forward(known: Grid, in_service: InService) -> Draft {
   draft.of(lines + new_lines(known, names, in_service))
 }
 
-// Each known feeder's name is there under its resemblance key, and there are no others.
+// Each known feeder's name is there under the key of its row, and there are no others.
 spec fn indexes(names: Map<Text, Text>, known: Grid) -> Bool {
   (every name, _ in known.feeders { names.get(grid.resemblance_key(name)) == name })
     and every key, name in names {
@@ -61,7 +62,7 @@ spec fn indexes(names: Map<Text, Text>, known: Grid) -> Bool {
 }
 
 // The names are in the feeder file's order.
-fn names_by_key(known: Grid) -> Map<Text, Text> {
+fn names_by_key(known: Grid, in_service: InService) -> Map<Text, Text> {
   proved require grid.has_usable_names(known.feeders)
   claim indexes(result, known)
 
@@ -71,7 +72,7 @@ fn names_by_key(known: Grid) -> Map<Text, Text> {
       key == grid.resemblance_key(seen) and known.feeders.has(seen) and grid.is_name(seen.bytes)
     }
 
-    names[grid.resemblance_key(name)] = name
+    names[renames.row_key(known, in_service.settings, name)] = name
   }
 
   names

@@ -1,4 +1,4 @@
-import ./samples { good_table, sample_grid }
+import ./samples { good_table, grid_with_names, sample_grid }
 
 fn carried(text: Str) -> Text { forward(sample_grid(), service.read(text)).lines.join("\n") }
 
@@ -28,6 +28,26 @@ test "a first line keeps an invisible character that a file would start with" {
   feeders = grid.read_feeders("feeder,load_mw,essential\n\u{feff}Quay,1,no")
   lines = forward(Grid.new(feeders, []), service.read("Quay - - 1")).lines
   expect lines == ["\u{feff}Quay - - 1.000"]
+}
+
+fn renamed(names: Str, text: Str) -> Text {
+  forward(grid_with_names(names), service.read(text)).lines.join("\n")
+}
+
+test "a renamed feeder stays on its line, and is lined up as for a new spelling" {
+  expect renamed(
+    "New,\nQuay,Old Quay\nLong Meadow,Lea",
+    "OLD QUAY  B1  1  9.000\nLea       B2  2  1",
+  ) == "Quay      B1  1  1.000\nLong Meadow B2 2 1.000\nNew       -   - 1.000"
+}
+
+test "a former name that no row has, or that resembles the feeder's own, does nothing" {
+  expect renamed("A,X\nB,b\nC,X", "A B1 1 1\nB B2 2 1") == "A B1 1 1\nB B2 2 1\nC -  - 1.000"
+}
+
+test "a feeder that has taken another's former name keeps its own block" {
+  table = "Mill Road B2 2 1\nMill Lane B1 1 1"
+  expect renamed("Mill Lane,Mill Road\nMill Road,", table) == table
 }
 
 table Gap   | text: Str {

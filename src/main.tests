@@ -1117,3 +1117,31 @@ test "without --revise, a former name can be any feeder's" with scenarios {
     expect run_command(inputs, input: "y\n").exit_code == 0
   })
 }
+
+const table_with_new_names = """
+  # agreed with the council
+  Mill Lane   B1  1  10.500
+  Clinic      B2  2   9.000
+  Wharf       -   -  11.000
+  Town        -   -  69.500
+
+  """
+
+test "a former name that's emptied during the review stops it" with scenarios {
+  after_renames([Visit { lingers: true }], () => {
+    run = say_yes_after(each(Pause.all), revise, () => {
+      write_file("feeders.csv", renamed_feeders.replace("Harbour", ""))
+    })
+
+    expect run.exit_code == 3 and read_file("new.txt") is none
+    expect run.stderr.contains("block-review: feeders.csv changed during the review")
+    expect read_file(backup_named_in(run.stderr)) == table_with_new_names
+  })
+}
+
+test "the table that's edited has to use today's names" with scenarios {
+  after_renames([Visit {}], () => {
+    expect run_command("{revise} --from old.txt").exit_code == 1
+    expect shown(0).contains("\n#> ^ Mill Road isn't a known feeder\n")
+  })
+}

@@ -9,6 +9,12 @@ fn former_key(known: Grid, settings: Map<Text, Setting>, name: Str) -> Text? {
   if settings.has(key) and key != grid.resemblance_key(name) { key } else { none }
 }
 
+// Returns the key of the feeder's row. If it's new, that's its own name's key, which no row has.
+pub fn row_key(known: Grid, settings: Map<Text, Setting>, name: Str) -> Text {
+  own = grid.resemblance_key(name)
+  if settings.has(own) { own } else { former_key(known, settings, name) else own }
+}
+
 // A former name may be left over from an earlier year, and may have gone to another feeder since.
 // So this refuses to guess whose a row is, which could give a feeder another's block unnoticed.
 pub fn check(known: Grid, settings: Map<Text, Setting>) {
