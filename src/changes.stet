@@ -1,6 +1,7 @@
 // What the crews must change to get from the table in service to a revised one.
 import printf
 import ./grid { Grid }
+import ./renames
 import ./rows { Place, Row }
 import ./rules
 import ./service { InService, Setting }
@@ -8,7 +9,8 @@ import ./service { InService, Setting }
 // A feeder that's absent is new if that's before the change, and retired if it's after.
 pub type Standing = absent | listed(Place?)
 
-pub data Change { feeder: Text, from: Standing, to: Standing }
+// `old_name` is a renamed feeder's name in the table in service, which its relay may still bear.
+pub data Change { feeder: Text, old_name: Text? = none, from: Standing, to: Standing }
 
 // How the table in service has this feeder, under any spelling.
 spec fn standing_in(settings: Map<Text, Setting>, feeder: Text) -> Standing {
@@ -39,7 +41,7 @@ spec fn covers_row(found: [Change], settings: Map<Text, Setting>, row: Row) -> B
 }
 
 // `revised` has the rows of a table that passes, so its feeders are just the known ones.
-pub fn between(in_service: InService, revised: [Row]) -> List<Change> {
+pub fn between(known: Grid, in_service: InService, revised: [Row]) -> List<Change> {
   spec settings = in_service.settings
   claim every change in result { is_real(change, settings, revised) }
   claim every row in revised { covers_row(result, settings, row) }
@@ -62,16 +64,21 @@ pub fn between(in_service: InService, revised: [Row]) -> List<Change> {
       any seen in revised { grid.resemblance_key(seen.feeder) == key }
     }
 
-    key = grid.resemblance_key(row.feeder)
+    key = renames.row_key(known, in_service.settings, row.feeder)
     kept.add(key)
-    from: Standing = if in_service.settings.get(key) is some(was) {
-      :listed(was.place)
-    } else {
-      :absent
+    was = in_service.settings.get(key) else {
+      found.push(Change { feeder: row.feeder, from: :absent, to: :listed(row.place) })
+      continue
     }
 
-    if from != :listed(row.place) {
-      found.push(Change { feeder: row.feeder, from, to: :listed(row.place) })
+    if was.place != row.place {
+      old_name: Text? = if key == grid.resemblance_key(row.feeder) { none } else { was.feeder }
+      found.push(Change {
+        feeder: row.feeder,
+        old_name,
+        from: :listed(was.place),
+        to: :listed(row.place),
+      })
     }
   }
 
@@ -105,7 +112,7 @@ pub proof fn changes_give_the_revised_table(
   require reread.settings == in_service.settings
   require rules.is_acceptable(known, revised)
 
-  spec found = between(in_service, revised)
+  spec found = between(known, in_service, revised)
   claim every row in revised {
     after_changes(reread.settings, found, row.feeder) == :listed(row.place)
   }
@@ -132,10 +139,11 @@ pub fn list(found: [Change]) -> Text {
   text
 }
 
-// Nothing has checked a retired feeder's name, or a block's, for control characters. The written
-// file would replace them, so the list that's confirmed has to as well.
+// Nothing has checked a name in the table in service, or a block's, for control characters. The
+// written file would replace them, so the list that's confirmed has to as well.
 fn Change.line(self) -> Text {
-  printf.replace_control_chars("{@feeder}: {describe(@from, "new")} -> {describe(@to, "retired")}")
+  names = if @old_name is some(was) { "{@feeder} (was {was})" } else { @feeder }
+  printf.replace_control_chars("{names}: {describe(@from, "new")} -> {describe(@to, "retired")}")
 }
 
 fn describe(standing: Standing, if_absent: Str) -> Text {

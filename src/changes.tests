@@ -1,7 +1,8 @@
-import ./samples { rows_of }
+import ./samples { grid_with_names, rows_of, sample_grid }
 
-fn listed(in_service: Str, revised: Str) -> Text {
-  list(between(service.read(in_service), rows_of(revised)))
+// The grid only supplies former names, and the sample has none.
+fn listed(in_service: Str, revised: Str, known: Grid = sample_grid()) -> Text {
+  list(between(known, service.read(in_service), rows_of(revised)))
 }
 
 test "a new load, spelling or order isn't a change" {
@@ -27,8 +28,21 @@ test "each kind of change is listed, under today's spelling" {
 
 test "changes are sorted by the code points of the names, and not of the lines" {
   revised = rows_of("\u{1f3e5} - - 1\n\u{ff21} - - 1\nÅ - - 1\nb - - 1\nZ 10 - - 1\nZ - - 1")
-  expect between(service.read("Z 2 - - 1"), revised).map(change => change.feeder)
+  expect between(sample_grid(), service.read("Z 2 - - 1"), revised).map(change => change.feeder)
     == ["Z", "Z 10", "Z 2", "b", "Å", "\u{ff21}", "\u{1f3e5}"]
+}
+
+test "a renamed feeder that has moved has both names, and is sorted by today's" {
+  known = grid_with_names("A,Y\nB,\nC,c\nD,X\nZ,Old A")
+  in_service = "OLD\u{b}A B1 1 1\nB - - 1\nc - - 1\nX B3 3 1\ny B2 2 1"
+  expect listed(in_service, "A B2 1 1\nB B1 1 1\nC B1 1 1\nD B3 3 1\nZ - - 1", known) == """
+    Changes from the table in service: 4
+    A (was y): B2 stage 2 -> B2 stage 1
+    B: not dropped -> B1 stage 1
+    C: not dropped -> B1 stage 1
+    Z (was OLD\u{fffd}A): B1 stage 1 -> not dropped
+
+    """
 }
 
 type Name = clinic | farm | quay | town

@@ -853,6 +853,8 @@ const carried_table = """
 
   """
 
+const no_changes = "Changes from the table in service: 0\n"
+
 const two_changes = """
   Changes from the table in service: 2
   New Estate: new -> not dropped
@@ -919,7 +921,7 @@ test "a revision that's revised again in place has no changes, and the same line
   a_year_later([Visit {}, Visit {}], () => {
     expect run_command(revise, input: "y\n").exit_code == 0
     again = run_command("feeders.csv bands.csv --revise new.txt --out new.txt", input: "y\n")
-    expect_revision("new.txt", again, "Changes from the table in service: 0\n", carried_table)
+    expect_revision("new.txt", again, no_changes, carried_table)
   })
 }
 
@@ -1143,5 +1145,41 @@ test "the table that's edited has to use today's names" with scenarios {
   after_renames([Visit {}], () => {
     expect run_command("{revise} --from old.txt").exit_code == 1
     expect shown(0).contains("\n#> ^ Mill Road isn't a known feeder\n")
+  })
+}
+
+test "renamed feeders keep their blocks, and give the crews no work" with scenarios {
+  after_renames([Visit {}], () => {
+    expect_revision("new.txt", run_command(revise, input: "y\n"), no_changes, table_with_new_names)
+    expect shown(0).starts_with("#> This table passes every check.\n")
+  })
+}
+
+test "a renamed feeder that's moved has both names, until that table is in service" with scenarios {
+  moved = table_with_new_names
+    .replace("Mill Lane   B1  1", "Mill Lane - -")
+    .replace("Wharf       -   -", "Wharf B1 1")
+  with_both_names = """
+    Changes from the table in service: 2
+    Mill Lane (was Mill Road): B1 stage 1 -> not dropped
+    Wharf (was HARBOUR): not dropped -> B1 stage 1
+
+    """
+  moved_back = """
+    Changes from the table in service: 2
+    Mill Lane: not dropped -> B1 stage 1
+    Wharf: B1 stage 1 -> not dropped
+
+    """
+
+  after_renames([Visit { saves: moved }, Visit {}, Visit { saves: table_with_new_names }], () => {
+    first = run_command(revise, input: "n\n")
+    expect first.exit_code == 1 and after_summary(first.stdout) == with_both_names
+
+    resumed = run_command("{revise} --from {backup_named_in(first.stderr)}", input: "y\n")
+    expect_revision("new.txt", resumed, with_both_names, moved)
+
+    next = run_command("feeders.csv bands.csv --revise new.txt --out new.txt", input: "y\n")
+    expect_revision("new.txt", next, moved_back, table_with_new_names)
   })
 }

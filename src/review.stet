@@ -163,9 +163,10 @@ pub fn last_summary(known: Grid, in_service: InService?, table: Draft) -> Text {
   spec listed = rows_in(table.lines)
   claim result == match in_service {
     none => shares.summary(known, listed)
-    some(was) => "{shares.summary(known, listed)}{changes.list(changes.between(was, listed))}"
+    some(was) =>
+      "{shares.summary(known, listed)}{changes.list(changes.between(known, was, listed))}"
   }
 
   was = in_service else return summary(known, table)
-  "{summary(known, table)}{changes.list(changes.between(was, rows_in(table.lines)))}"
+  "{summary(known, table)}{changes.list(changes.between(known, was, rows_in(table.lines)))}"
 }
