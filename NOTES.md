@@ -7,9 +7,9 @@
    in, two feeders that swapped names would swap blocks at every revision, with no change listed. So
    if a row has a feeder's former name, the run is refused with exit 2, even with `--from`, when:
    - the feeder has no row of its own, and another feeder has that name, today or as its former name
-   - the feeder has a row of its own too. The exception is a name that has been used again: if the
-     other row has a known feeder's name, and no further row has that feeder's former name, each
-     keeps its own row.
+   - the feeder has a row of its own too, and no known feeder has the other row's name today. If one
+     has, the name has been used again, and each keeps its own row.
+   - two or more feeders have each other's former names, in a ring, as after a swap
 
    To go on, empty the former name, and if the rename is real, give the row today's name by hand.
    Should a swap, a split or a renumbering (1 to 2, and 2 to 3) be carried forward some other way?

@@ -20,24 +20,41 @@ pub fn row_key(known: Grid, settings: Map<Text, Setting>, name: Str) -> Text {
 pub fn check(known: Grid, settings: Map<Text, Setting>) {
   if known.feeders.all((_, feeder) => feeder.former_name is none) { return }
 
-  var owners = Map<Text, Text>()
+  var owners = Map<Text, Text>(), reused_by = Map<Text, Text>()
   for name, _ in known.feeders { owners[grid.resemblance_key(name)] = name }
   for name, _ in known.feeders {
     key = former_key(known, settings, name) else continue
     was = settings[key].feeder
-    own_row = settings.get(grid.resemblance_key(name))
-    if owners.get(key) is some(other) {
-      // The name has been used again. But if the other has a former row too, they may have swapped.
-      if own_row is not none and former_key(known, settings, other) is none { continue }
-      fail unclear("the row for {was} could be feeder {other} or feeder {name}", name)
+    match (settings.get(grid.resemblance_key(name)), owners.get(key)) {
+      (none, none) => owners[key] = name
+      (some(_), some(other)) if grid.resemblance_key(other) == key => reused_by[name] = other
+      (none, some(other)) =>
+        fail unclear("the row for {was} could be feeder {other} or feeder {name}", name)
+      (some(own), _) =>
+        fail unclear("the rows for {own.feeder} and {was} could both be feeder {name}", name)
     }
-
-    if own_row is some(own) {
-      fail unclear("the rows for {own.feeder} and {was} could both be feeder {name}", name)
-    }
-
-    owners[key] = name
   }
+
+  // The table in service looks the same before a swap and after it.
+  if find_in_ring(reused_by) is some(name) {
+    fail unclear("the row for {name} may be from before or after a swap of names", name)
+  }
+}
+
+// Returns a name that leads back to itself, if there's one.
+fn find_in_ring(leads_to: Map<Text, Text>) -> Text? {
+  var reached_from = Map<Text, Text>()
+  for start, _ in leads_to {
+    var name = start
+    while not reached_from.has(name) and leads_to.get(name) is some(next) {
+      reached_from[name] = start
+      name = next
+    }
+
+    if reached_from.get(name) == start { return name }
+  }
+
+  none
 }
 
 fn unclear(doubt: Str, name: Str) -> BadInput {

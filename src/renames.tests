@@ -1,4 +1,6 @@
-import ./samples { grid_with_names }
+import ./carry
+import ./changes
+import ./samples { grid_with_names, rows_of }
 
 // Returns the first part of any refusal.
 fn doubt_in(names: Str, in_service: Str) -> Text {
@@ -19,6 +21,7 @@ test "nor is one that resembles the feeder's own" {
 
 test "a former name can stay filled in once it has been used again" {
   expect doubt_in(each("B,A\nA,", "A,X\nB,A"), "A B1 1 1\nB B2 2 1") == "no doubt"
+  expect doubt_in("C,B\nB,A\nA,", "A B1 1 1\nB B2 2 1\nC - - 1") == "no doubt"
 }
 
 test "a row that could be either of two feeders is refused" {
@@ -29,9 +32,85 @@ test "a row that could be either of two feeders is refused" {
 }
 
 test "a swap is refused, since the table in service may have had it already" {
-  expect doubt_in("A,B\nB,A", "A B1 1 1\nB B2 2 1") == "the row for B could be feeder B or feeder A"
+  expect doubt_in(each("A,B\nB,A", "C,A\nA,B\nB,A", "A,B\nB,C\nC,A"), "A - - 1\nB - - 1\nC - - 1")
+    == "the row for A may be from before or after a swap of names"
 }
 
 test "a feeder that could be either of two rows is refused" {
   expect doubt_in("B,A", "A B1 1 1\nb - - 1") == "the rows for b and A could both be feeder B"
+}
+
+data Named { name: Text, former: Text? }
+
+// Returns the name that the feeder has in the table in service, or else today's.
+fn name_in(listed: [Text], feeder: Named) -> Text {
+  if not listed.has(feeder.name) and feeder.former is some(was) and listed.has(was) {
+    was
+  } else {
+    feeder.name
+  }
+}
+
+// This is NOTES.md's rule, worked out slowly.
+fn is_in_doubt(listed: [Text], feeders: [Named], feeder: Named) -> Bool {
+  was = feeder.former else return false
+  if was == feeder.name or not listed.has(was) { return false }
+  others = feeders.filter(other => other != feeder)
+  if not listed.has(feeder.name) {
+    return others.any(other => other.name == was or other.former == was)
+  }
+
+  if not others.any(other => other.name == was) { return true }
+  var name = was
+  for _ in feeders {
+    name = feeders.first_where(other => other.name == name)?.former else return false
+    if name == feeder.name { return true }
+  }
+
+  false
+}
+
+// Each row's block is named after it. The former names and the rows are in capitals.
+test "every way to name three feeders matches a plain model, and can be revised again" {
+  var feeders = List<Named>(), listed: List<Text> = ["gone"]
+  for name in ["a", "b", "c"] {
+    feeders.push(Named { name, former: each(none, some("a"), some("b"), some("c"), some("gone")) })
+    if each(true, false) { listed.push(name) }
+  }
+
+  known = grid_with_names(
+    feeders.map(feeder => "{feeder.name},{(feeder.former else "").upper_ascii()}").join("\n")
+  )
+
+  in_service = service.read(listed.map(name => "{name.upper_ascii()} {name} 1 1\n").join(""))
+  if feeders.any(feeder => is_in_doubt(listed, feeders, feeder)) {
+    expect check(known, in_service.settings) fails BadInput { .. }
+    return
+  }
+
+  var rows = List<Text>(), work = List<Text>()
+  for feeder in feeders {
+    was = name_in(listed, feeder)
+    rows.push("{feeder.name} {if listed.has(was) { "{was} 1" } else { "- -" }} 1")
+    if not listed.has(was) { work.push("{feeder.name}: new -> not dropped\n") }
+  }
+
+  for name in listed.filter(was => feeders.all(feeder => name_in(listed, feeder) != was)) {
+    work.push("{name.upper_ascii()}: {name} stage 1 -> retired\n")
+  }
+
+  check(known, in_service.settings)
+  carried = carry.forward(known, in_service).lines.join("\n")
+  revised = rows_of(carried)
+  expect revised.sorted_by(row => row.feeder[..]) == rows_of(rows.join("\n"))
+  expect changes.list(changes.between(known, in_service, revised))
+    == "Changes from the table in service: {work.size}\n{work.sorted().join("")}"
+
+  // A year later, the column is still filled in. At worst that's refused, as a swap is.
+  next = service.read(carried)
+  names = feeders.map(feeder => feeder.name)
+  if feeders.any(feeder => is_in_doubt(names, feeders, feeder)) { return }
+  check(known, next.settings)
+  expect carry.forward(known, next) == next.table
+  expect changes.between(known, next, revised).is_empty()
 }
