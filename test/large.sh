@@ -61,3 +61,15 @@ awk '/^Feeder / {
 grep -qx "Changes from the table in service: $(grep -c . expected)" summary
 sed '1,/^Changes from/d' summary | cmp - expected
 sed -n 's/^#> \(.* -> .*\)/\1/p' new.txt | cmp - expected
+
+# Another year on, every feeder has been renamed. That gives the crews no work, so the list has only
+# the feeders whose blocks the engineer renames again.
+awk -F , 'NR == 1 { print $0 ",former_name"; next } { print "New " $0 "," toupper($1) }' feeders.csv > new_names.csv
+sed 's/^Feeder /New Feeder /' table.txt > renamed.txt
+echo yes | VISUAL='sh ./editor' "$PROGRAM" new_names.csv bands.csv --revise new.txt -o new.txt > summary
+awk '/^Feeder / { sub(/B/, "C", $3); print "New", $1, $2, $3, $4, $5 }' table.txt > expected
+grep -v '^#' carried | tr -s ' ' | cmp - expected
+awk '/^Feeder / && $3 != "-" {
+  print "New Feeder " $2 " (was Feeder " $2 "): C" substr($3, 2) " stage " $4 " -> " $3 " stage " $4
+}' table.txt | LC_ALL=C sort -k 3,3 > expected
+sed '1,/^Changes from/d' summary | cmp - expected
