@@ -13,16 +13,18 @@ spec fn reads_as(line: Text, row: Row) -> Bool {
 
 // A known feeder keeps its place, and gets today's name and load. Any other is commented out.
 // Every other line is kept, and so is one that's already right.
-spec fn is_carried(known: Grid, line: Text, carried: Text) -> Bool {
+spec fn is_carried(known: Grid, in_service: InService, line: Text, carried: Text) -> Bool {
   :row(was) = rows.read_line(line) else return carried == line
   key = grid.resemblance_key(was.feeder)
   (every name, feeder in known.feeders {
-    if grid.resemblance_key(name) == key {
+    if renames.key_of(known, in_service.settings, name) == key {
       reads_as(carried, Row { feeder: name, place: was.place, load: feeder.load })
         and if was.feeder == name and was.load == feeder.load { carried == line }
     }
   })
-    and if (every name, _ in known.feeders { grid.resemblance_key(name) != key }) {
+    and if (every name, _ in known.feeders {
+      renames.key_of(known, in_service.settings, name) != key
+    }) {
       carried.bytes == "# retired: ".bytes + line.bytes
     }
 }
@@ -31,15 +33,16 @@ spec fn is_carried(known: Grid, line: Text, carried: Text) -> Bool {
 spec fn is_new(known: Grid, in_service: InService, line: Text) -> Bool {
   any name, feeder in known.feeders {
     reads_as(line, Row { feeder: name, place: none, load: feeder.load })
-      and not in_service.settings.has(grid.resemblance_key(name))
+      and not in_service.settings.has(renames.key_of(known, in_service.settings, name))
   }
 }
 
 pub fn forward(known: Grid, in_service: InService) -> Draft {
   proved require grid.has_usable_names(known.feeders)
+  proved require renames.is_clear(known, in_service.settings)
   spec was = in_service.table.lines
   claim result.lines.size >= was.size
-  claim every at, line in was { is_carried(known, line, result.lines[at]) }
+  claim every at, line in was { is_carried(known, in_service, line, result.lines[at]) }
   claim every line in result.lines[was.size..] { is_new(known, in_service, line) }
 
   names = names_by_key(known, in_service)
@@ -47,29 +50,65 @@ pub fn forward(known: Grid, in_service: InService) -> Draft {
   for done, line in in_service.table.lines {
     invariant lines.size == done
 
-    lines.push(carry_line(known, names, line))
+    lines.push(carry_line(known, in_service, names, line))
   }
 
   draft.of(lines + new_lines(known, names, in_service))
 }
 
+// The harms that a former name could do, or be too weak to prevent: a row loses its block or stage,
+// or goes to another feeder than the one that has its name today, or else had it before.
+pub proof fn rows_stay_with_their_feeders(known: Grid, in_service: InService, at: Size, was: Row) {
+  require grid.has_usable_names(known.feeders), renames.is_clear(known, in_service.settings)
+  require at < in_service.table.lines.size
+  require rows.read_line(in_service.table.lines[at]) == :row(was)
+
+  spec key = grid.resemblance_key(was.feeder)
+  spec is_in_use = any name, _ in known.feeders { grid.resemblance_key(name) == key }
+  claim if forward(known, in_service) returns carried {
+    every name, feeder in known.feeders {
+      if grid.resemblance_key(name) == key or not is_in_use and feeder.former_key() == key {
+        reads_as(carried.lines[at], Row { feeder: name, place: was.place, load: feeder.load })
+      }
+    }
+  }
+
+  prove in_service.settings.has(key)
+  prove every name, feeder in known.feeders {
+    if grid.resemblance_key(name) == key or not is_in_use and feeder.former_key() == key {
+      renames.key_of(known, in_service.settings, name) == key
+    }
+  }
+
+  prove if forward(known, in_service) returns carried {
+    is_carried(known, in_service, in_service.table.lines[at], carried.lines[at])
+  }
+}
+
 // Each known feeder's name is there under the key of its row, and there are no others.
-spec fn indexes(names: Map<Text, Text>, known: Grid) -> Bool {
-  (every name, _ in known.feeders { names.get(grid.resemblance_key(name)) == name })
+spec fn indexes(names: Map<Text, Text>, known: Grid, in_service: InService) -> Bool {
+  (every name, _ in known.feeders {
+    names.get(renames.key_of(known, in_service.settings, name)) == name
+  })
     and every key, name in names {
-      key == grid.resemblance_key(name) and known.feeders.has(name) and grid.is_name(name.bytes)
+      key == renames.key_of(known, in_service.settings, name)
+        and known.feeders.has(name)
+        and grid.is_name(name.bytes)
     }
 }
 
 // The names are in the feeder file's order.
 fn names_by_key(known: Grid, in_service: InService) -> Map<Text, Text> {
   proved require grid.has_usable_names(known.feeders)
-  claim indexes(result, known)
+  proved require renames.shares_no_row(known, in_service.settings)
+  claim indexes(result, known, in_service)
 
   var names = Map<Text, Text>()
   for name, _ in known.feeders {
     invariant every key, seen in names {
-      key == grid.resemblance_key(seen) and known.feeders.has(seen) and grid.is_name(seen.bytes)
+      key == renames.key_of(known, in_service.settings, seen)
+        and known.feeders.has(seen)
+        and grid.is_name(seen.bytes)
     }
 
     names[renames.row_key(known, in_service.settings, name)] = name
@@ -78,9 +117,9 @@ fn names_by_key(known: Grid, in_service: InService) -> Map<Text, Text> {
   names
 }
 
-fn carry_line(known: Grid, names: Map<Text, Text>, line: Text) -> Text {
-  proved require indexes(names, known) and draft.is_own_line(line)
-  claim draft.is_own_line(result) and is_carried(known, line, result)
+fn carry_line(known: Grid, in_service: InService, names: Map<Text, Text>, line: Text) -> Text {
+  proved require indexes(names, known, in_service) and draft.is_own_line(line)
+  claim draft.is_own_line(result) and is_carried(known, in_service, line, result)
 
   :row(was) = rows.read_line(line) else return line
   name = names.get(grid.resemblance_key(was.feeder)) else return "# retired: {line}"
@@ -90,7 +129,7 @@ fn carry_line(known: Grid, names: Map<Text, Text>, line: Text) -> Text {
 }
 
 fn new_lines(known: Grid, names: Map<Text, Text>, in_service: InService) -> List<Text> {
-  proved require indexes(names, known)
+  proved require indexes(names, known, in_service)
   claim every line in result { draft.is_own_line(line) and is_new(known, in_service, line) }
 
   last_row = in_service.table.lines.last_where(line => rows.read_line(line) is :row(_))

@@ -1,6 +1,6 @@
 // What the crews must change to get from the table in service to a revised one.
 import printf
-import ./grid { Grid }
+import ./grid { Feeder, Grid }
 import ./renames
 import ./rows { Place, Row }
 import ./rules
@@ -12,41 +12,55 @@ pub type Standing = absent | listed(Place?)
 // `old_name` is a renamed feeder's name in the table in service, which its relay may still bear.
 pub data Change { feeder: Text, old_name: Text? = none, from: Standing, to: Standing }
 
-// How the table in service has this feeder, under any spelling.
-spec fn standing_in(settings: Map<Text, Setting>, feeder: Text) -> Standing {
-  if settings.get(grid.resemblance_key(feeder)) is some(was) { :listed(was.place) } else { :absent }
+// How the table in service has this feeder, under any spelling of its name or its former one.
+spec fn standing_in(known: Grid, settings: Map<Text, Setting>, feeder: Text) -> Standing {
+  was = settings.get(renames.key_of(known, settings, feeder)) else return :absent
+  :listed(was.place)
 }
 
-spec fn is_retired(feeder: Text, revised: [Row]) -> Bool {
+// The feeder's name in the table in service, if that's more than another spelling.
+spec fn old_name_in(known: Grid, settings: Map<Text, Setting>, feeder: Text) -> Text? {
+  was = settings.get(renames.key_of(known, settings, feeder)) else return none
+  if grid.resemblance_key(was.feeder) == grid.resemblance_key(feeder) { none } else { was.feeder }
+}
+
+spec fn is_retired(
+  known: Grid,
+  settings: Map<Text, Setting>,
+  feeder: Text,
+  revised: [Row],
+) -> Bool {
   every row in revised {
-    grid.resemblance_key(row.feeder) != grid.resemblance_key(feeder)
+    renames.key_of(known, settings, row.feeder) != grid.resemblance_key(feeder)
   }
 }
 
 // The change starts from what's in service, ends at what the revised table has, and isn't idle.
-spec fn is_real(change: Change, settings: Map<Text, Setting>, revised: [Row]) -> Bool {
-  change.from == standing_in(settings, change.feeder)
+spec fn is_real(change: Change, known: Grid, settings: Map<Text, Setting>, revised: [Row]) -> Bool {
+  change.from == standing_in(known, settings, change.feeder)
+    and change.old_name == old_name_in(known, settings, change.feeder)
     and change.from != change.to
     and match change.to {
       :listed(place) => any row in revised { row.feeder == change.feeder and row.place == place }
-      :absent => is_retired(change.feeder, revised)
+      :absent => settings.get(grid.resemblance_key(change.feeder))?.feeder == change.feeder
+        and is_retired(known, settings, change.feeder, revised)
     }
 }
 
 // If the row isn't as it is in service, its change is there.
-spec fn covers_row(found: [Change], settings: Map<Text, Setting>, row: Row) -> Bool {
-  from = standing_in(settings, row.feeder)
-  from == :listed(row.place)
-    or found.has(Change { feeder: row.feeder, from, to: :listed(row.place) })
+spec fn covers_row(found: [Change], known: Grid, settings: Map<Text, Setting>, row: Row) -> Bool {
+  standing_in(known, settings, row.feeder) == :listed(row.place) or any change in found {
+    change.feeder == row.feeder and change.to == :listed(row.place)
+  }
 }
 
 // `revised` has the rows of a table that passes, so its feeders are just the known ones.
 pub fn between(known: Grid, in_service: InService, revised: [Row]) -> List<Change> {
   spec settings = in_service.settings
-  claim every change in result { is_real(change, settings, revised) }
-  claim every row in revised { covers_row(result, settings, row) }
+  claim every change in result { is_real(change, known, settings, revised) }
+  claim every row in revised { covers_row(result, known, settings, row) }
   claim every _, was in settings {
-    if is_retired(was.feeder, revised) {
+    if is_retired(known, settings, was.feeder, revised) {
       result.has(Change { feeder: was.feeder, from: :listed(was.place), to: :absent })
     }
   }
@@ -55,13 +69,14 @@ pub fn between(known: Grid, in_service: InService, revised: [Row]) -> List<Chang
 
   var found = List<Change>(), kept = Set<Text>()
   for done, row in revised {
-    invariant every change in found { is_real(change, settings, revised) }
+    invariant every change in found { is_real(change, known, settings, revised) }
     invariant every seen in revised[..done] {
-      kept.has(grid.resemblance_key(seen.feeder)) and covers_row(found, settings, seen)
+      kept.has(renames.key_of(known, settings, seen.feeder))
+        and covers_row(found, known, settings, seen)
     }
 
     invariant every key in kept {
-      any seen in revised { grid.resemblance_key(seen.feeder) == key }
+      any seen in revised { renames.key_of(known, settings, seen.feeder) == key }
     }
 
     key = renames.row_key(known, in_service.settings, row.feeder)
@@ -83,8 +98,8 @@ pub fn between(known: Grid, in_service: InService, revised: [Row]) -> List<Chang
   }
 
   for key, was in in_service.settings {
-    invariant every change in found { is_real(change, settings, revised) }
-    invariant every row in revised { covers_row(found, settings, row) }
+    invariant every change in found { is_real(change, known, settings, revised) }
+    invariant every row in revised { covers_row(found, known, settings, row) }
     invariant every seen_key, seen in settings {
       if not _rest.has(seen_key) and not kept.has(seen_key) {
         found.has(Change { feeder: seen.feeder, from: :listed(seen.place), to: :absent })
@@ -114,22 +129,97 @@ pub proof fn changes_give_the_revised_table(
 
   spec found = between(known, in_service, revised)
   claim every row in revised {
-    after_changes(reread.settings, found, row.feeder) == :listed(row.place)
+    after_changes(known, reread.settings, found, row.feeder) == :listed(row.place)
   }
 
   claim every _, was in reread.settings {
-    if is_retired(was.feeder, revised) {
-      after_changes(reread.settings, found, was.feeder) == :absent
+    if is_retired(known, in_service.settings, was.feeder, revised) {
+      after_changes(known, reread.settings, found, was.feeder) == :absent
     }
+  }
+
+  rules.accepted_tables_do_no_harm(known, revised)
+  prove every _, was in reread.settings {
+    in_service.settings.get(grid.resemblance_key(was.feeder)) == was
+      and renames.key_of(known, in_service.settings, was.feeder) == grid.resemblance_key(was.feeder)
+  }
+
+  prove every row in revised {
+    renames.key_of(known, reread.settings, row.feeder)
+      == renames.key_of(known, in_service.settings, row.feeder)
+  }
+
+  prove every _, was in reread.settings {
+    if is_retired(known, reread.settings, was.feeder, revised) {
+      is_retired(known, in_service.settings, was.feeder, revised)
+    }
+  }
+
+  prove every _, was in reread.settings {
+    if is_retired(known, in_service.settings, was.feeder, revised) {
+      every row in revised { row.feeder != was.feeder }
+    }
+  }
+
+  prove every _, was in reread.settings {
+    if is_retired(known, in_service.settings, was.feeder, revised) {
+      found.has(Change { feeder: was.feeder, from: :listed(was.place), to: :absent })
+    }
+  }
+
+  prove every _, was in reread.settings {
+    if is_retired(known, in_service.settings, was.feeder, revised) {
+      every change in found {
+        if change.feeder == was.feeder { change.to == :absent }
+      }
+    }
+  }
+
+  prove every _, was in reread.settings {
+    if is_retired(known, in_service.settings, was.feeder, revised) {
+      any change in found { change.feeder == was.feeder }
+    }
+  }
+
+  prove every _, was in reread.settings {
+    if is_retired(known, in_service.settings, was.feeder, revised) {
+      after_changes(known, reread.settings, found, was.feeder) == :absent
+    }
+  }
+}
+
+// The harm that a former name is there to prevent: crews are sent to a relay that's already right,
+// under either of its feeder's names.
+pub proof fn a_rename_is_no_work(
+  known: Grid,
+  in_service: InService,
+  revised: [Row],
+  row: Row,
+  feeder: Feeder,
+  was: Setting,
+) {
+  require rules.is_acceptable(known, revised), renames.is_clear(known, in_service.settings)
+  require revised.has(row), known.feeders.get(row.feeder) == feeder
+  require feeder.former_key() is some(key) and in_service.settings.get(key) == was
+  require was.place == row.place
+  require every name, _ in known.feeders { grid.resemblance_key(name) != feeder.former_key() }
+
+  claim every change in between(known, in_service, revised) {
+    change.feeder != row.feeder and change.feeder != was.feeder
   }
 
   rules.accepted_tables_do_no_harm(known, revised)
 }
 
-spec fn after_changes(settings: Map<Text, Setting>, found: [Change], feeder: Text) -> Standing {
+spec fn after_changes(
+  known: Grid,
+  settings: Map<Text, Setting>,
+  found: [Change],
+  feeder: Text,
+) -> Standing {
   match found.first_where(change => change.feeder == feeder) {
     some(change) => change.to
-    none => standing_in(settings, feeder)
+    none => standing_in(known, settings, feeder)
   }
 }
 

@@ -90,6 +90,8 @@ pub fn resemblance_key(name: Str) -> Text {
   unicode.name_key(unicode.words(visible).join(" "))
 }
 
+pub fn Feeder.former_key(self) -> Text? { resemblance_key(try @former_name) }
+
 // A table's line can start with this, and is then read as a row with just this name.
 pub spec fn is_name(name: [u8]) -> Bool {
   opaque

@@ -3,27 +3,83 @@ import ./grid { Grid }
 import ./service { Setting }
 import ./sheet { BadInput }
 
-// Returns the resemblance key of the feeder's former name, unless that name does nothing.
-fn former_key(known: Grid, settings: Map<Text, Setting>, name: Str) -> Text? {
-  key = grid.resemblance_key(try known.feeders.get(name)?.former_name)
+// A feeder's row is the one under its own name. If there's none, it's any under its former name.
+pub spec fn key_of(known: Grid, settings: Map<Text, Setting>, name: Text) -> Text {
+  own = grid.resemblance_key(name)
+  feeder = known.feeders.get(name) else return own
+  former = feeder.former_key() else return own
+  if settings.has(former) and not settings.has(own) { former } else { own }
+}
+
+// No row is two feeders'.
+pub spec fn shares_no_row(known: Grid, settings: Map<Text, Setting>) -> Bool {
+  every one, _ in known.feeders {
+    every other, _ in known.feeders {
+      if one != other {
+        key_of(known, settings, one) != key_of(known, settings, other)
+      }
+    }
+  }
+}
+
+// A row under the feeder's former name is that feeder's, unless a feeder has that name today.
+spec fn heeds_former_name(known: Grid, settings: Map<Text, Setting>, name: Text) -> Bool {
+  feeder = known.feeders.get(name) else return true
+  key = feeder.former_key() else return true
+  not settings.has(key)
+    or key_of(known, settings, name) == key
+    or any other, _ in known.feeders { grid.resemblance_key(other) == key }
+}
+
+pub spec fn is_clear(known: Grid, settings: Map<Text, Setting>) -> Bool {
+  shares_no_row(known, settings)
+    and every name, _ in known.feeders { heeds_former_name(known, settings, name) }
+}
+
+// Returns the key of the row that has the feeder's former name, unless that's its own name too.
+fn former_row(known: Grid, settings: Map<Text, Setting>, name: Text) -> Text? {
+  feeder = try known.feeders.get(name)
+  key = try feeder.former_key()
   if settings.has(key) and key != grid.resemblance_key(name) { key } else { none }
 }
 
 // Returns the key of the feeder's row. If it's new, that's its own name's key, which no row has.
-pub fn row_key(known: Grid, settings: Map<Text, Setting>, name: Str) -> Text {
+pub fn row_key(known: Grid, settings: Map<Text, Setting>, name: Text) -> Text {
+  claim result == key_of(known, settings, name)
+
   own = grid.resemblance_key(name)
-  if settings.has(own) { own } else { former_key(known, settings, name) else own }
+  if settings.has(own) { own } else { former_row(known, settings, name) else own }
 }
 
 // A former name may be left over from an earlier year, and may have gone to another feeder since.
 // So this refuses to guess whose a row is, which could give a feeder another's block unnoticed.
 pub fn check(known: Grid, settings: Map<Text, Setting>) {
+  proved require grid.has_usable_names(known.feeders)
+  claim if succeeds { is_clear(known, settings) }
+
   if known.feeders.all((_, feeder) => feeder.former_name is none) { return }
 
   var owners = Map<Text, Text>(), reused_by = Map<Text, Text>()
-  for name, _ in known.feeders { owners[grid.resemblance_key(name)] = name }
   for name, _ in known.feeders {
-    key = former_key(known, settings, name) else continue
+    invariant every key, seen in owners {
+      key == grid.resemblance_key(seen) and known.feeders.has(seen)
+    }
+
+    owners[grid.resemblance_key(name)] = name
+  }
+
+  for name, _ in known.feeders {
+    invariant every other, _ in known.feeders { owners.get(grid.resemblance_key(other)) == other }
+
+    invariant every _, owner in owners { known.feeders.has(owner) }
+    invariant every seen, _ in known.feeders {
+      if not _rest.has(seen) {
+        owners.get(key_of(known, settings, seen)) == seen
+          and heeds_former_name(known, settings, seen)
+      }
+    }
+
+    key = former_row(known, settings, name) else continue
     was = settings[key].feeder
     match (settings.get(grid.resemblance_key(name)), owners.get(key)) {
       (none, none) => owners[key] = name
