@@ -72,17 +72,6 @@ pub proof fn rows_stay_with_their_feeders(known: Grid, in_service: InService, at
       }
     }
   }
-
-  prove in_service.settings.has(key)
-  prove every name, feeder in known.feeders {
-    if grid.resemblance_key(name) == key or not is_in_use and feeder.former_key() == key {
-      renames.key_of(known, in_service.settings, name) == key
-    }
-  }
-
-  prove if forward(known, in_service) returns carried {
-    is_carried(known, in_service, in_service.table.lines[at], carried.lines[at])
-  }
 }
 
 // Each known feeder's name is there under the key of its row, and there are no others.

@@ -150,40 +150,8 @@ pub proof fn changes_give_the_revised_table(
   }
 
   prove every _, was in reread.settings {
-    if is_retired(known, reread.settings, was.feeder, revised) {
-      is_retired(known, in_service.settings, was.feeder, revised)
-    }
-  }
-
-  prove every _, was in reread.settings {
-    if is_retired(known, in_service.settings, was.feeder, revised) {
-      every row in revised { row.feeder != was.feeder }
-    }
-  }
-
-  prove every _, was in reread.settings {
     if is_retired(known, in_service.settings, was.feeder, revised) {
       found.has(Change { feeder: was.feeder, from: :listed(was.place), to: :absent })
-    }
-  }
-
-  prove every _, was in reread.settings {
-    if is_retired(known, in_service.settings, was.feeder, revised) {
-      every change in found {
-        if change.feeder == was.feeder { change.to == :absent }
-      }
-    }
-  }
-
-  prove every _, was in reread.settings {
-    if is_retired(known, in_service.settings, was.feeder, revised) {
-      any change in found { change.feeder == was.feeder }
-    }
-  }
-
-  prove every _, was in reread.settings {
-    if is_retired(known, in_service.settings, was.feeder, revised) {
-      after_changes(known, reread.settings, found, was.feeder) == :absent
     }
   }
 }

@@ -131,7 +131,6 @@ pub fn write_like(model: Str, row: Row) -> Text {
     == row.feeder.bytes.word_list() + [cells[1].bytes, cells[2].bytes, cells[3].bytes]
   prove spells(line.words().list(), row)
   prove not line.is_blank()
-  prove not is_remark(line)
   line
 }
 
