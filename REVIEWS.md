@@ -1,5 +1,63 @@
 # Reviews
 
+## 2027-01-07, at d3607b7
+
+**One bug found,** a small one that loses no edits. The code is the same as in the review below,
+whose seven gaps are still open.
+
+### What I tried
+- Every code point of Unicode's first two planes, and the tag and variation characters, in four
+  positions in a name. Each name was refused, or was proposed, written and revised with 0 changes.
+- Odd numbers, quotes, headings and line endings in the CSV files. Names that look like rows, form
+  feeds, byte-order marks and a retired feeder that comes back, in the table in service.
+- Inputs and `--out` as `/dev/fd/N`, `/dev/tty`, `/dev/shm`, and hard, dangling and looping links.
+  Closed, full and appended standard streams. Odd values of `TMPDIR` and `VISUAL`.
+- On a terminal: each stream redirected or piped, ed with Ctrl-C, a background start, a tiny window,
+  and a paste, Ctrl-Z, SIGTERM, SIGHUP and SIGQUIT at the question.
+- 100,000 feeders in 1,000 stages (5 s). All of them missing, new or in a stage of their own, and
+  lines of several MB (under 1 s each).
+
+### Bug
+1. **`--out /dev/fd/N` isn't written if it's a pipe, as with the shell's `>(…)`.** In bash:
+
+       printf 'feeder,load_mw,essential\nHospital,90,yes\nQuay,10,no\n' > f.csv
+       printf 'stage,min_percent,max_percent\n1,8,12\n' > b.csv
+       echo y | VISUAL=true tmp/main f.csv b.csv --out >(cat > table.txt)
+
+   The table should reach table.txt, with exit 0, since NOTES.md says that "a device, `/dev/stdout`,
+   `/dev/stderr` and `/dev/fd/N` are written to". The program holds the whole review and takes the
+   yes. Then it says `/dev/fd/63: it's a pipe, a socket or a device that can't be used here`, and
+   exits 3 with table.txt empty. Any edits are offered for `--from`. `--out /dev/fd/3` fails alike
+   when 3 is a pipe, though it works when 3 is a plain file, and `/dev/fd/1` works as a pipe. A named
+   pipe at `--out`, which NOTES.md doesn't mention, fails in the same way after the yes.
+
+### For the owner to decide, worst first
+1. **Ditto marks in an ignored column can hide a feeder.** The band is 8 to 12%, and the file was
+   typed by hand:
+
+       feeder,load_mw,essential,note
+       Quay,5,no,rural
+       Mill,10,no,"
+       Works,50,no,"
+       Town,35,yes,
+
+   That's valid CSV, in which Works is part of Mill's note. With no warning, a table is written that
+   lacks Works, and says that Quay sheds 10% of 50 MW. It really sheds 5% of 100 MW. Should a cell
+   that spans lines be pointed out, or the summary count the known feeders?
+2. **`--out /dev/fd/3 3>> log` empties the log first.** The question does say "Replace". But it says
+   the same for `--out /dev/stdout >> log`, which appends. Should both append?
+3. **A misspelled `former_name` heading turns renames off without a word.** `former name`, or the
+   right heading followed by a no-break space, is taken for some other column. Each renamed feeder
+   is then retired and new, as before the ticket. The list of changes does show that.
+4. **After a stop for new loads, each changed load has to be retyped.** The offered `--from` carries
+   nothing forward, as README.md says, so new loads for all feeders put every line at fault. Should
+   resuming bring the loads up to date?
+5. **Two redirections make the last question useless.** With `> log 2>&1` at a terminal, neither the
+   summary nor the question is shown, but a `y` typed there writes the table. With the feeders piped
+   to `/dev/stdin`, vim opens and the table passes, but the answer is no at once, even at a terminal.
+6. **SIGTERM while vim is open leaves the terminal raw, with no echo.** The saved edits are kept and
+   named. vim does the same by itself at SIGHUP. Should the tool restore the terminal?
+
 ## 2027-01-07, at a9b53c8
 
 **No bug found.** The gaps below were all seen in the built program, and are for the owner to decide.
