@@ -1183,3 +1183,39 @@ test "a renamed feeder that's moved has both names, until that table is in servi
     expect_revision("new.txt", next, moved_back, table_with_new_names)
   })
 }
+
+const renumbered_feeders =
+  "feeder,load_mw,essential,former_name\nF1,10,no,\nF2,10,yes,F1\nTown,80,no,\n"
+
+const table_with_old_numbers = "F1    B1  1  10\nF2    -   -  10\nTown  -   -  80\n"
+
+const advice =
+  "give each row today's name, or an unused one if it's retired, and empty the former_name of"
+
+test "a renumbering is refused, until the rows have today's names" with scenarios {
+  in_town([Visit {}], () => {
+    write_file("feeders.csv", renumbered_feeders)
+    write_file("old.txt", table_with_old_numbers)
+    expect run_command(revise, input: "y\n")
+      == refusal("old.txt: the row for F1 could be feeder F1 or feeder F2; {advice} F2")
+
+    // The engineer does as the message says, and learns that the hospital is in a block.
+    write_file("old.txt", table_with_old_numbers.replace("F2", "Old").replace("F1", "F2"))
+    write_file("feeders.csv", renumbered_feeders.replace("yes,F1", "yes,"))
+    expect run_command(revise).exit_code == 1
+    expect shown(0).contains("\nF2    B1  1  10\n#> ^ F2 is essential")
+  })
+}
+
+test "a longer renumbering is refused too, even when resuming" with scenarios {
+  a_year_later([], () => {
+    write_file(
+      "feeders.csv",
+      "feeder,load_mw,essential,former_name\nF1,10,no,\nF2,10,no,f1\nF3,10,no,f2\nTown,70,no,\n",
+    )
+    write_file("old.txt", "F1 B1 1 10\nF2 B2 2 10\nF3 - - 10\nTown - - 70\n")
+    write_file("edits.txt", "F1 - - 10\nF2 B1 1 10\nF3 B2 2 10\nTown - - 70\n")
+    expect run_command("{revise} --from edits.txt", input: "y\n")
+      == refusal("old.txt: the row for F1 could be feeder F1 or feeder F2; {advice} F2")
+  })
+}
