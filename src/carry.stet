@@ -57,17 +57,16 @@ pub fn forward(known: Grid, in_service: InService) -> Draft {
 }
 
 // The harms that a former name could do, or be too weak to prevent: a row loses its block or stage,
-// or goes to another feeder than the one that has its name today, or else had it before.
+// or goes to another feeder than one that has its name today, or had it before.
 pub proof fn rows_stay_with_their_feeders(known: Grid, in_service: InService, at: Size, was: Row) {
   require grid.has_usable_names(known.feeders), renames.is_clear(known, in_service.settings)
   require at < in_service.table.lines.size
   require rows.read_line(in_service.table.lines[at]) == :row(was)
 
   spec key = grid.resemblance_key(was.feeder)
-  spec is_in_use = any name, _ in known.feeders { grid.resemblance_key(name) == key }
   claim if forward(known, in_service) returns carried {
     every name, feeder in known.feeders {
-      if grid.resemblance_key(name) == key or not is_in_use and feeder.former_key() == key {
+      if renames.could_own(name, feeder, key) {
         reads_as(carried.lines[at], Row { feeder: name, place: was.place, load: feeder.load })
       }
     }

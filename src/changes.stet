@@ -170,7 +170,6 @@ pub proof fn a_rename_is_no_work(
   require revised.has(row), known.feeders.get(row.feeder) == feeder
   require feeder.former_key() is some(key) and in_service.settings.get(key) == was
   require was.place == row.place
-  require every name, _ in known.feeders { grid.resemblance_key(name) != feeder.former_key() }
 
   claim every change in between(known, in_service, revised) {
     change.feeder != row.feeder and change.feeder != was.feeder

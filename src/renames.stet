@@ -1,5 +1,5 @@
 // Finds each known feeder's row in the table in service, under its own name or its former one.
-import ./grid { Grid }
+import ./grid { Feeder, Grid }
 import ./service { Setting }
 import ./sheet { BadInput }
 
@@ -22,18 +22,37 @@ pub spec fn shares_no_row(known: Grid, settings: Map<Text, Setting>) -> Bool {
   }
 }
 
-// A row under the feeder's former name is that feeder's, unless a feeder has that name today.
+// A row under the feeder's former name is that feeder's.
 spec fn heeds_former_name(known: Grid, settings: Map<Text, Setting>, name: Text) -> Bool {
   feeder = known.feeders.get(name) else return true
   key = feeder.former_key() else return true
-  not settings.has(key)
-    or key_of(known, settings, name) == key
-    or any other, _ in known.feeders { grid.resemblance_key(other) == key }
+  not settings.has(key) or key_of(known, settings, name) == key
 }
 
 pub spec fn is_clear(known: Grid, settings: Map<Text, Setting>) -> Bool {
   shares_no_row(known, settings)
     and every name, _ in known.feeders { heeds_former_name(known, settings, name) }
+}
+
+// A row with this key has the feeder's name today, or its former one.
+pub spec fn could_own(name: Text, feeder: Feeder, key: Text) -> Bool {
+  grid.resemblance_key(name) == key or feeder.former_key() == key
+}
+
+// No row could be either of two feeders, and no feeder could be either of two rows.
+spec fn leaves_no_doubt(known: Grid, settings: Map<Text, Setting>) -> Bool {
+  every name, feeder in known.feeders {
+    every key, _ in settings {
+      if could_own(name, feeder, key) {
+        (every other, rival in known.feeders {
+          if could_own(other, rival, key) { other == name }
+        })
+          and every second, _ in settings {
+            if could_own(name, feeder, second) { second == key }
+          }
+      }
+    }
+  }
 }
 
 // Returns the key of the row that has the feeder's former name, unless that's its own name too.
@@ -55,6 +74,7 @@ pub fn row_key(known: Grid, settings: Map<Text, Setting>, name: Text) -> Text {
 // So this refuses to guess whose a row is, which could give a feeder another's block unnoticed.
 pub fn check(known: Grid, settings: Map<Text, Setting>) {
   proved require grid.has_usable_names(known.feeders)
+  claim succeeds == leaves_no_doubt(known, settings)
   claim if succeeds { is_clear(known, settings) }
 
   if known.feeders.all((_, feeder) => feeder.former_name is none) { return }

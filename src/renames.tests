@@ -51,23 +51,12 @@ fn name_in(listed: [Text], feeder: Named) -> Text {
   }
 }
 
-// This is NOTES.md's rule, worked out slowly.
-fn is_in_doubt(listed: [Text], feeders: [Named], feeder: Named) -> Bool {
-  was = feeder.former else return false
-  if was == feeder.name or not listed.has(was) { return false }
-  others = feeders.filter(other => other != feeder)
-  if not listed.has(feeder.name) {
-    return others.any(other => other.name == was or other.former == was)
-  }
+fn Named.answers_to(self, row: Text) -> Bool { @name == row or @former == row }
 
-  if not others.any(other => other.name == was) { return true }
-  var name = was
-  for _ in feeders {
-    name = feeders.first_where(other => other.name == name)?.former else return false
-    if name == feeder.name { return true }
-  }
-
-  false
+// A row could be either of two feeders, or a feeder either of two rows.
+fn is_in_doubt(listed: [Text], feeders: [Named]) -> Bool {
+  listed.any(row => feeders.count(feeder => feeder.answers_to(row)) > 1)
+    or feeders.any(feeder => listed.count(row => feeder.answers_to(row)) > 1)
 }
 
 // Each row's block is named after it. The former names and the rows are in capitals.
@@ -83,7 +72,7 @@ test "every way to name three feeders matches a plain model, and can be revised 
   )
 
   in_service = service.read(listed.map(name => "{name.upper_ascii()} {name} 1 1\n").join(""))
-  if feeders.any(feeder => is_in_doubt(listed, feeders, feeder)) {
+  if is_in_doubt(listed, feeders) {
     expect check(known, in_service.settings) fails BadInput { .. }
     return
   }
@@ -106,10 +95,13 @@ test "every way to name three feeders matches a plain model, and can be revised 
   expect changes.list(changes.between(known, in_service, revised))
     == "Changes from the table in service: {work.size}\n{work.sorted().join("")}"
 
-  // A year later, the column is still filled in. At worst that's refused, as a swap is.
+  // A year later, the column is still filled in. That's refused if a name has been used again.
   next = service.read(carried)
-  names = feeders.map(feeder => feeder.name)
-  if feeders.any(feeder => is_in_doubt(names, feeders, feeder)) { return }
+  if is_in_doubt(feeders.map(feeder => feeder.name), feeders) {
+    expect check(known, next.settings) fails BadInput { .. }
+    return
+  }
+
   check(known, next.settings)
   expect carry.forward(known, next) == next.table
   expect changes.between(known, next, revised).is_empty()
