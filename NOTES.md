@@ -1,18 +1,7 @@
 # Notes
 
 ## Open questions about the spec
-1. **Whose is a row that a former name and another name both point to?** The ticket gives it to the
-   feeder with that former name. But that could take a known feeder's block away (rule 11), or list
-   a change under a name that another feeder's relay bears (rule 12). With the column left filled
-   in, two feeders that swapped names would swap blocks at every revision, with no change listed. So
-   if a row has a feeder's former name, the run is refused with exit 2, even with `--from`, when:
-   - the feeder has no row of its own, and another feeder has that name, today or as its former name
-   - the feeder has a row of its own too, and no known feeder has the other row's name today. If one
-     has, the name has been used again, and each keeps its own row.
-   - two or more feeders have each other's former names, in a ring, as after a swap
-
-   To go on, empty the former name, and if the rename is real, give the row today's name by hand.
-   Should a swap, a split or a renumbering (1 to 2, and 2 to 3) be carried forward some other way?
+None.
 
 ## Rules that must always hold
 1. An accepted table lists every known feeder exactly once, at its known load, and no other feeder.
@@ -33,6 +22,7 @@
     table in service, as it stands after my yes, gives every feeder its block and stage in the
     written table.
 13. A feeder that's only renamed keeps its block and stage, and gives the crews no work.
+14. A revision never guesses whose a row is.
 
 ## Other rules
 - System load is the typical load of all known feeders, essential ones included. Load that's on no

@@ -45,11 +45,6 @@ test "a former name that no row has, or that resembles the feeder's own, does no
   expect renamed("A,X\nB,b\nC,X", "A B1 1 1\nB B2 2 1") == "A B1 1 1\nB B2 2 1\nC -  - 1.000"
 }
 
-test "a feeder that has taken another's former name keeps its own block" {
-  table = "Mill Road B2 2 1\nMill Lane B1 1 1"
-  expect renamed("Mill Lane,Mill Road\nMill Road,", table) == table
-}
-
 table Gap   | text: Str {
   space     | " "
   spaces    | "   "

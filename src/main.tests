@@ -1103,12 +1103,14 @@ test "a former name that's added during the review stops it, and an empty column
   })
 }
 
+const advice =
+  "give each row today's name, or an unused one if it's retired, and empty the former_name of"
+
 test "a row that could be either of two feeders is refused, even when resuming" with scenarios {
   after_renames([], () => {
     write_file("feeders.csv", renamed_feeders.replace("Harbour", "CLINIC"))
     expect run_command(each(Text(revise), "{revise} --from old.txt"), input: "y\n") == refusal(
-      "old.txt: the row for Clinic could be feeder Clinic or feeder Wharf; "
-        + "give each row today's name, and empty the former_name of Wharf"
+      "old.txt: the row for Clinic could be feeder Clinic or feeder Wharf; {advice} Wharf"
     )
   })
 }
@@ -1188,9 +1190,6 @@ const renumbered_feeders =
   "feeder,load_mw,essential,former_name\nF1,10,no,\nF2,10,yes,F1\nTown,80,no,\n"
 
 const table_with_old_numbers = "F1    B1  1  10\nF2    -   -  10\nTown  -   -  80\n"
-
-const advice =
-  "give each row today's name, or an unused one if it's retired, and empty the former_name of"
 
 test "a renumbering is refused, until the rows have today's names" with scenarios {
   in_town([Visit {}], () => {

@@ -79,7 +79,7 @@ pub fn check(known: Grid, settings: Map<Text, Setting>) {
 
   if known.feeders.all((_, feeder) => feeder.former_name is none) { return }
 
-  var owners = Map<Text, Text>(), reused_by = Map<Text, Text>()
+  var owners = Map<Text, Text>()
   for name, _ in known.feeders {
     invariant every key, seen in owners {
       key == grid.resemblance_key(seen) and known.feeders.has(seen)
@@ -91,7 +91,12 @@ pub fn check(known: Grid, settings: Map<Text, Setting>) {
   for name, _ in known.feeders {
     invariant every other, _ in known.feeders { owners.get(grid.resemblance_key(other)) == other }
 
-    invariant every _, owner in owners { known.feeders.has(owner) }
+    invariant every key, owner in owners {
+      known.feeders.get(owner) is some(feeder)
+        and could_own(owner, feeder, key)
+        and (key == grid.resemblance_key(owner) or not _rest.has(owner))
+    }
+
     invariant every seen, _ in known.feeders {
       if not _rest.has(seen) {
         owners.get(key_of(known, settings, seen)) == seen
@@ -103,36 +108,15 @@ pub fn check(known: Grid, settings: Map<Text, Setting>) {
     was = settings[key].feeder
     match (settings.get(grid.resemblance_key(name)), owners.get(key)) {
       (none, none) => owners[key] = name
-      (some(_), some(other)) if grid.resemblance_key(other) == key => reused_by[name] = other
-      (none, some(other)) =>
+      (_, some(other)) =>
         fail unclear("the row for {was} could be feeder {other} or feeder {name}", name)
-      (some(own), _) =>
+      (some(own), none) =>
         fail unclear("the rows for {own.feeder} and {was} could both be feeder {name}", name)
     }
   }
-
-  // The table in service looks the same before a swap and after it.
-  if find_in_ring(reused_by) is some(name) {
-    fail unclear("the row for {name} may be from before or after a swap of names", name)
-  }
-}
-
-// Returns a name that leads back to itself, if there's one.
-fn find_in_ring(leads_to: Map<Text, Text>) -> Text? {
-  var reached_from = Map<Text, Text>()
-  for start, _ in leads_to {
-    var name = start
-    while not reached_from.has(name) and leads_to.get(name) is some(next) {
-      reached_from[name] = start
-      name = next
-    }
-
-    if reached_from.get(name) == start { return name }
-  }
-
-  none
 }
 
 fn unclear(doubt: Str, name: Str) -> BadInput {
-  BadInput { message: "{doubt}; give each row today's name, and empty the former_name of {name}" }
+  advice = "give each row today's name, or an unused one if it's retired"
+  BadInput { message: "{doubt}; {advice}, and empty the former_name of {name}" }
 }

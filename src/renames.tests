@@ -19,9 +19,11 @@ test "nor is one that resembles the feeder's own" {
   expect doubt_in("A,a\nB,B", "A - - 1\nB - - 1") == "no doubt"
 }
 
-test "a former name can stay filled in once it has been used again" {
-  expect doubt_in(each("B,A\nA,", "A,X\nB,A"), "A B1 1 1\nB B2 2 1") == "no doubt"
-  expect doubt_in("C,B\nB,A\nA,", "A B1 1 1\nB B2 2 1\nC - - 1") == "no doubt"
+test "a former name that's been used again is refused, since a renumbering looks the same" {
+  expect doubt_in(each("B,A\nA,", "A,X\nB,A"), "A B1 1 1\nB B2 2 1")
+    == "the row for A could be feeder A or feeder B"
+  expect doubt_in("C,B\nB,A\nA,", "A B1 1 1\nB B2 2 1\nC - - 1")
+    == "the row for B could be feeder B or feeder C"
 }
 
 test "a row that could be either of two feeders is refused" {
@@ -32,8 +34,10 @@ test "a row that could be either of two feeders is refused" {
 }
 
 test "a swap is refused, since the table in service may have had it already" {
-  expect doubt_in(each("A,B\nB,A", "C,A\nA,B\nB,A", "A,B\nB,C\nC,A"), "A - - 1\nB - - 1\nC - - 1")
-    == "the row for A may be from before or after a swap of names"
+  in_service = "A - - 1\nB - - 1\nC - - 1"
+  expect doubt_in(each("A,B\nB,A", "A,B\nB,C\nC,A"), in_service)
+    == "the row for B could be feeder B or feeder A"
+  expect doubt_in("C,A\nA,B\nB,A", in_service) == "the row for A could be feeder A or feeder C"
 }
 
 test "a feeder that could be either of two rows is refused" {
