@@ -1218,3 +1218,49 @@ test "a longer renumbering is refused too, even when resuming" with scenarios {
       == refusal("old.txt: the row for F1 could be feeder F1 or feeder F2; {advice} F2")
   })
 }
+
+const line_break = "a cell has both a line break and a comma, as when ditto marks hide a row in it"
+
+test "ditto marks that would hide a feeder or a band are refused" with scenarios {
+  in_town([], () => {
+    (file, text) = each(
+      (
+        "feeders.csv",
+        "feeder,load_mw,essential,note\nQuay,5,no,rural\nMill,10,no,\"\nWorks,50,no,\"\nTown,35,yes,\n",
+      ),
+      (
+        "bands.csv",
+        "stage,min_percent,max_percent,note\r\n1,8,12,winter\r\n2,8,12,\"\r\n3,8,12,\"\r\n",
+      ),
+    )
+
+    write_file(file, text)
+    expect run_command(inputs, input: "y\n") == refusal("{file}: line 3: {line_break}")
+  })
+}
+
+const feeders_with_notes = """
+  feeder,load_mw,essential,note
+  Quay,10,no,"rural, overhead"
+  Mill,10,no,"relay changed
+  in May"
+  Dock,1,no,
+  Town,79,yes,
+
+  """
+
+fn by_the_docks(visits: [Visit], scene: fn()) {
+  a_year_later(visits, () => {
+    write_file("feeders.csv", feeders_with_notes)
+    scene()
+  })
+}
+
+test "a note can have a comma or a line break" with scenarios {
+  by_the_docks([Visit {}], () => {
+    run = run_command("feeders.csv bands.csv --out new.txt", input: "y\n")
+    expect run.exit_code == 0 and run.stdout.starts_with("System load is 100.000 MW.\n")
+    written = samples.rows_of(read_file("new.txt") else panic("the run wrote its table"))
+    expect written.map(row => row.feeder).sorted() == ["Dock", "Mill", "Quay", "Town"]
+  })
+}
