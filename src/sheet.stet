@@ -13,6 +13,11 @@ pub type Sheet {
 
 const padding = ascii_set(" \t")
 
+// The cell is on one line, or else none of its lines could be a row with several cells.
+spec fn hides_no_row(cell: [u8]) -> Bool {
+  (every byte in cell { byte != '\n' and byte != '\r' }) or every byte in cell { byte != ',' }
+}
+
 // The csv library proves that `csv.rows` gives the cells that the text has. It doesn't for its
 // readers, which know line numbers, so one of those is only used to word a refusal.
 pub fn read(text: Str) -> Sheet {
@@ -20,6 +25,12 @@ pub fn read(text: Str) -> Sheet {
     csv.rows(text, ',') returns all
       and result.records == all[min(1, all.size)..]
       and result.headings == (all.first() else []).map(name => name.trim().lower_ascii())
+  }
+
+  claim if succeeds {
+    csv.rows(text, ',') returns all and every row in all {
+      every cell in row { hides_no_row(cell.bytes) }
+    }
   }
 
   var records = csv.rows(text, ',') catch e { fail BadInput { message: "{e}" } }

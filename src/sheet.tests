@@ -20,3 +20,44 @@ test "refuses a file in which a cell could be taken for another" {
 test "a refusal counts blank lines, and those inside a cell" {
   expect read("\nname\n\"A\nB\"\n\nC\n").refusal(1, "no").message == "line 6: no"
 }
+
+test "wherever ditto marks are typed, each line is a row or the file is refused" {
+  var lines = List<Text>()
+  for row in 0..4 {
+    lines.push(["a", "b", "c"].map(column => each("{column}{row}", "\"")).join(","))
+  }
+
+  file = read(lines.join(each("\n", "\r\n"))) catch _ { return }
+  expect file.records.size == 3
+}
+
+table Piece | text: Str {
+  letter    | "x"
+  space     | " "
+  quote     | "\""
+  comma     | ","
+  lf        | "\n"
+  cr_lf     | "\r\n"
+  cr        | "\r"
+}
+
+test "only a cell with both a line break and a comma is refused, at its record's first line" (
+  rows: List<[List<Piece>; 2]>,
+) {
+  var text = "", refused_line: Int? = none
+  for row in rows {
+    if refused_line is none and row.any(cell => {
+      cell.has(:comma) and cell.any(piece => piece is :lf | :cr_lf | :cr)
+    }) {
+      refused_line = text.count("\n") + 1
+    }
+
+    cells = row.map(cell => cell.map(piece => piece.text).join("").replace("\"", "\"\""))
+    text.add("name,\"1{cells[0]}\",\"2{cells[1]}\"\n")
+  }
+
+  match refused_line {
+    some(line) => expect error_in(text).starts_with("line {line}: a cell has both a line break and")
+    none => expect read(text).records.size == max(rows.size - 1, 0)
+  }
+}
