@@ -1,7 +1,14 @@
 # Notes
 
 ## Open questions about the spec
-None.
+1. **Should a cell that's only a line break always be read?** The ticket says that a cell with just a
+   line break, or just a comma, is read. But ditto marks in five ignored columns can hide a feeder
+   with no cell that has both, which rule 15 forbids:
+
+       x,x,Mill,10,no,",","
+       ",",Works,50,no,x,x,"
+
+   So a record is also refused if one cell is only a line break and another starts with a comma.
 
 ## Rules that must always hold
 1. An accepted table lists every known feeder exactly once, at its known load, and no other feeder.
@@ -23,6 +30,7 @@ None.
     written table.
 13. A feeder that's only renamed keeps its block and stage, and gives the crews no work.
 14. A revision never guesses whose a row is.
+15. No feeder or band is lost inside another's cell.
 
 ## Other rules
 - System load is the typical load of all known feeders, essential ones included. Load that's on no
@@ -31,6 +39,7 @@ None.
 - A block trips as one, so it has one stage. A stage may have several blocks.
 - A load can't be changed in the table. It has to equal the one in the feeder file.
 - Both ends of a band are inside it. A share is rounded only where it's shown.
+- In a cell of the feeder or band file, a line break is an LF or a CR, even at the cell's end.
 - A former name's spaces are read as a feeder name's are, and it's refused for the same characters,
   with or without `--revise`. A cell that has only spaces is empty.
 - In a table, names of feeders and blocks are case-sensitive. A feeder's name may have spaces, and a

@@ -45,7 +45,12 @@ test "any valid feeder file is accepted, with its columns in any order" (
     file.write_row(if is_reversed { record.reversed() } else { record })
   }
 
-  expect read_feeders(file.take_text()) == expected
+  text = file.take_text()
+  if not listed.is_empty() and note.has(',') and (note.has('\n') or note.has('\r')) {
+    expect read_feeders(text) fails BadInput { .. }
+  } else {
+    expect read_feeders(text) == expected
+  }
 }
 
 test "refuses a feeder that's unclear, or that a table couldn't name" {
@@ -184,4 +189,12 @@ test "system load counts every feeder, and has to be in range" {
   expect grid_of("A,1.5,yes\nB,2,no").system_load == 3.5
   expect grid_of("A,10000000,no").system_load == 10_000_000
   expect grid_of(each("", "A,0,no", "A,10000000,no\nB,0.001,no")) fails BadInput { .. }
+}
+
+test "ditto marks on both sides of a feeder can't hide it either" {
+  headings = "a,b,feeder,load_mw,essential,c,d,e"
+  expect read_feeders(
+    "{headings}\nx,x,Mill,10,no,\",\",\"\n\",\",Works,50,no,x,x,\"\n"
+  ) fails BadInput { .. }
+  expect read_feeders("{headings}\nx,x,\"Mill, Road\",10,no,x,\"a, b\",\"\n\"\n").size == 1
 }

@@ -1219,7 +1219,7 @@ test "a longer renumbering is refused too, even when resuming" with scenarios {
   })
 }
 
-const line_break = "a cell has both a line break and a comma, as when ditto marks hide a row in it"
+const line_break = "quotes enclose a line break and a comma, as when ditto marks hide a row"
 
 test "ditto marks that would hide a feeder or a band are refused" with scenarios {
   in_town([], () => {

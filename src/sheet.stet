@@ -34,6 +34,11 @@ pub fn read(text: Str) -> Sheet {
   }
 
   var records = csv.rows(text, ',') catch e { fail BadInput { message: "{e}" } }
+  if records.find_where(record => could_hide_a_row(record)) is some(row) {
+    reason = "quotes enclose a line break and a comma, as when ditto marks hide a row"
+    fail BadInput { message: "line {line_of(text, row)}: {reason}" }
+  }
+
   header = if records.is_empty() { [] } else { records.remove(0) }
   headings = header.map(name => name.trim().lower_ascii())
   named = headings.filter(heading => not heading.is_empty())
@@ -43,6 +48,13 @@ pub fn read(text: Str) -> Sheet {
   }
 
   Sheet { text, headings, records }
+}
+
+// Two ditto marks (") are valid CSV, and make one cell of all that's between them. If one ends a
+// line and the other starts the next, that's only the line break, and further marks hide the rest.
+fn could_hide_a_row(record: [Text]) -> Bool {
+  record.any(cell => cell.has(',') and (cell.has('\n') or cell.has('\r')))
+    or record.any(cell => cell is "\n" | "\r\n") and record.any(cell => cell.starts_with(","))
 }
 
 // Returns a record's cell, without the spaces and tabs around it.

@@ -21,14 +21,17 @@ test "a refusal counts blank lines, and those inside a cell" {
   expect read("\nname\n\"A\nB\"\n\nC\n").refusal(1, "no").message == "line 6: no"
 }
 
-test "wherever ditto marks are typed, each line is a row or the file is refused" {
+test "wherever ditto marks are typed, no line of an accepted file is lost in a cell" {
   var lines = List<Text>()
   for row in 0..4 {
     lines.push(["a", "b", "c"].map(column => each("{column}{row}", "\"")).join(","))
   }
 
   file = read(lines.join(each("\n", "\r\n"))) catch _ { return }
-  expect file.records.size == 3
+
+  // A heading that's only a line break is read, and then every record has to span lines as it does.
+  lines_each = 1 + file.headings.count(heading => heading.is_empty())
+  expect (1 + file.records.size) * lines_each == 4
 }
 
 table Piece | text: Str {
@@ -41,7 +44,7 @@ table Piece | text: Str {
   cr        | "\r"
 }
 
-test "only a cell with both a line break and a comma is refused, at its record's first line" (
+test "a note is refused only with both a line break and a comma, at its record's first line" (
   rows: List<[List<Piece>; 2]>,
 ) {
   var text = "", refused_line: Int? = none
@@ -57,7 +60,7 @@ test "only a cell with both a line break and a comma is refused, at its record's
   }
 
   match refused_line {
-    some(line) => expect error_in(text).starts_with("line {line}: a cell has both a line break and")
+    some(line) => expect error_in(text).starts_with("line {line}: quotes enclose a line break")
     none => expect read(text).records.size == max(rows.size - 1, 0)
   }
 }
