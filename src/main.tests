@@ -1264,3 +1264,41 @@ test "a note can have a comma or a line break" with scenarios {
     expect written.map(row => row.feeder).sorted() == ["Dock", "Mill", "Quay", "Town"]
   })
 }
+
+const mended_blocks = "Quay  B1  1  10\nMill  B2  2  10\nDock  B1  1   1\nTown  -   -  79\n"
+
+test "a block under a second spelling is carried forward, and is at fault" with scenarios {
+  by_the_docks([Visit { saves: mended_blocks }], () => {
+    write_file("old.txt", "Quay  B1  1  10\nMill  b1  2  10\nDock  b1  1   1\nTown  -   -  79\n")
+    run = run_command(revise, input: "y\n")
+    expect shown(0).ends_with("""
+      #>
+      Quay  B1  1  10
+      Mill  b1  2  10
+      #> ^ block b1 resembles B1 above; retype it as that, or give it another name
+      Dock  b1  1   1
+      #> ^ block b1 resembles B1 above; retype it as that, or give it another name
+      #> ^ block b1 is in stage 2 above, and can't be in two
+      Town  -   -  79
+
+      """)
+
+    list = """
+      Changes from the table in service: 2
+      Dock: b1 stage 1 -> B1 stage 1
+      Mill: b1 stage 2 -> B2 stage 2
+
+      """
+    expect_revision("new.txt", run, list, mended_blocks)
+  })
+}
+
+test "a slip of case or an invisible character doesn't put a block in two stages" with scenarios {
+  slip = each("b1", "B1\u{200b}")
+  visits = [Visit { saves: mended_blocks.replace("B2", slip) }, Visit { saves: mended_blocks }]
+  by_the_docks(visits, () => {
+    expect run_command(inputs, input: "y\n").exit_code == 0
+    expect read_file("table.txt")?.ends_with("#>\n{mended_blocks}") == true
+    expect shown(1).contains("\nMill  {slip}  2  10\n#> ^ block {slip} resembles B1 above")
+  })
+}
