@@ -67,6 +67,7 @@ pub spec fn is_faulty(grid: Grid, rows: [Row], at: Int) -> Bool {
     or has_unknown_load(grid, rows, at)
     or drops_essential(grid, rows, at)
     or follows_gap(rows, at)
+    or respells_block(rows, at)
     or splits_block(rows, at)
     or lacks_band(grid, rows, at)
     or opens_missed_stage(grid, rows, at)
@@ -92,6 +93,15 @@ spec fn follows_gap(rows: [Row], at: Int) -> Bool {
   any earlier in 1..place.stage { not has_stage(rows, earlier) }
 }
 
+// The first block that resembles this row's has another spelling.
+spec fn respells_block(rows: [Row], at: Int) -> Bool {
+  place = rows.get(at)?.place else return false
+  any first in 0..at {
+    first_spells(rows, first, resemblance_key(place.block))
+      and rows[first].place?.block != place.block
+  }
+}
+
 // The first row of this row's block has another stage.
 spec fn splits_block(rows: [Row], at: Int) -> Bool {
   place = rows.get(at)?.place else return false
@@ -109,6 +119,16 @@ spec fn opens_missed_stage(grid: Grid, rows: [Row], at: Int) -> Bool {
   band = grid.bands.get(place.stage - 1) else return false
   opens_stage(rows, at, place.stage)
     and not is_in_band(shed_kilowatts(grid, rows, place.stage), band, grid)
+}
+
+spec fn first_spells(rows: [Row], at: Int, key: Text) -> Bool {
+  0 <= at < rows.size
+    and has_block_like(rows[at], key)
+    and every i in 0..at { not has_block_like(rows[i], key) }
+}
+
+spec fn has_block_like(row: Row, key: Text) -> Bool {
+  row.place is some(place) and resemblance_key(place.block) == key
 }
 
 spec fn opens_block(rows: [Row], at: Int, block: Text) -> Bool {

@@ -2,7 +2,7 @@
 // that finds where it's broken, which is proved to find nothing exactly when the rule holds.
 part faults
 
-import ./grid { Band, Grid, Load, Megawatts }
+import ./grid { Band, Grid, Load, Megawatts, resemblance_key }
 import ./rows { Row, Stage }
 
 pub type Problem =
@@ -25,6 +25,7 @@ pub spec fn is_acceptable(grid: Grid, rows: [Row]) -> Bool {
     and has_only_known_loads(grid, rows)
     and spares_essential_feeders(grid, rows)
     and skips_no_stage(rows)
+    and has_one_spelling_per_block(rows)
     and has_one_stage_per_block(rows)
     and has_band_for_every_stage(grid, rows)
     and meets_every_band(grid, rows)
@@ -57,6 +58,15 @@ pub proof fn accepted_tables_do_no_harm(grid: Grid, rows: [Row]) {
   claim every i, one in rows {
     every j, other in rows {
       if i < j { one.feeder != other.feeder }
+    }
+  }
+
+  // What a crew would read as one block trips at one stage.
+  claim every one in rows {
+    every other in rows {
+      if one.place is some(a) and other.place is some(b) and a.stage != b.stage {
+        resemblance_key(a.block) != resemblance_key(b.block)
+      }
     }
   }
 
@@ -233,6 +243,16 @@ fn first_unused_stage(rows: [Row]) -> Stage {
   while used.has(stage) { stage += 1 }
 
   stage
+}
+
+pub spec fn has_one_spelling_per_block(rows: [Row]) -> Bool {
+  every one in rows {
+    every other in rows {
+      if one.place is some(a) and other.place is some(b) and a.block != b.block {
+        resemblance_key(a.block) != resemblance_key(b.block)
+      }
+    }
+  }
 }
 
 pub spec fn has_one_stage_per_block(rows: [Row]) -> Bool {
