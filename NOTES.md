@@ -31,6 +31,7 @@
 13. A feeder that's only renamed keeps its block and stage, and gives the crews no work.
 14. A revision never guesses whose a row is.
 15. No feeder or band is lost inside another's cell.
+16. No two blocks in an accepted table have names that resemble each other.
 
 ## Other rules
 - System load is the typical load of all known feeders, essential ones included. Load that's on no
@@ -42,9 +43,9 @@
 - In a cell of the feeder or band file, a line break is an LF or a CR, even at the cell's end.
 - A former name's spaces are read as a feeder name's are, and it's refused for the same characters,
   with or without `--revise`. A cell that has only spaces is empty.
-- In a table, names of feeders and blocks are case-sensitive. A feeder's name may have spaces, and a
-  run of them counts as one. It can't start with `#` or have a control character. A block's name is
-  one word.
+- In a table, a feeder's name is case-sensitive. It may have spaces, and a run of them counts as
+  one. It can't start with `#` or have a control character. A block's name is one word, and a new
+  spelling of it is a change for the crews.
 - For whether names resemble each other, case goes by Unicode's full default folding. So ß is SS,
   and Turkish ı isn't the small form of I, nor i that of İ. An accented letter is the same
   whether it's stored as one character or as a letter and an accent.

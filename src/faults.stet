@@ -29,6 +29,9 @@ spec fn is_true_of_row(grid: Grid, rows: [Row], at: Int, problem: Problem) -> Bo
       row.feeder == name and row.place is not none and grid.feeders.get(name)?.is_essential == true
     :after_gap(skipped) =>
       row.place is some(place) and skipped < place.stage and not has_stage(rows, skipped)
+    :respelled_block(block, spelling) => row.place?.block == block
+      and block != spelling
+      and is_spelled_above(rows, at, block, spelling)
     :split_block(block, stage) => row.place is some(place)
       and place.block == block
       and place.stage != stage
@@ -95,6 +98,7 @@ spec fn follows_gap(rows: [Row], at: Int) -> Bool {
 
 // The first block that resembles this row's has another spelling.
 spec fn respells_block(rows: [Row], at: Int) -> Bool {
+  opaque
   place = rows.get(at)?.place else return false
   any first in 0..at {
     first_spells(rows, first, resemblance_key(place.block))
@@ -119,6 +123,14 @@ spec fn opens_missed_stage(grid: Grid, rows: [Row], at: Int) -> Bool {
   band = grid.bands.get(place.stage - 1) else return false
   opens_stage(rows, at, place.stage)
     and not is_in_band(shed_kilowatts(grid, rows, place.stage), band, grid)
+}
+
+// This is the spelling of the first block that resembles `block`.
+spec fn is_spelled_above(rows: [Row], at: Int, block: Text, spelling: Text) -> Bool {
+  opaque
+  any first in 0..at {
+    first_spells(rows, first, resemblance_key(block)) and rows[first].place?.block == spelling
+  }
 }
 
 spec fn first_spells(rows: [Row], at: Int, key: Text) -> Bool {

@@ -12,6 +12,7 @@ pub type Problem =
   | wrong_load(known: Load)
   | essential(feeder: Text)
   | after_gap(skipped: Stage)
+  | respelled_block(block: Text, first_spelling: Text)
   | split_block(block: Text, first_stage: Stage)
   | no_band(stage: Stage)
   | under_band(stage: Stage, shed: Megawatts, least: Megawatts)
@@ -41,13 +42,27 @@ pub fn find_faults(grid: Grid, rows: [Row]) -> List<Fault> {
 
   claim reports_missing_feeders(grid, rows, result) and reports_empty_stages(grid, rows, result)
 
-  listing_faults(grid, rows)
+  faults = listing_faults(grid, rows)
     + load_faults(grid, rows)
     + essential_faults(grid, rows)
     + numbering_faults(rows)
+    + spelling_faults(rows)
     + block_faults(rows)
     + extra_stage_faults(grid, rows)
     + band_faults(grid, rows)
+  prove every at in 0..rows.size {
+    if is_repeated(grid, rows, at) or has_unknown_load(grid, rows, at) { marks(faults, at) }
+  }
+
+  prove every at in 0..rows.size {
+    if drops_essential(grid, rows, at) or follows_gap(rows, at) { marks(faults, at) }
+  }
+
+  prove every at in 0..rows.size {
+    if respells_block(rows, at) or splits_block(rows, at) { marks(faults, at) }
+  }
+
+  faults
 }
 
 // The harms that the rules are there to prevent, from the operator's side.
@@ -255,6 +270,47 @@ pub spec fn has_one_spelling_per_block(rows: [Row]) -> Bool {
   }
 }
 
+fn spelling_faults(rows: [Row]) -> List<Fault> {
+  claim result.is_empty() == has_one_spelling_per_block(rows)
+  claim every grid: Grid { are_real(grid, rows, result) }
+  claim every at in 0..rows.size {
+    if respells_block(rows, at) { marks(result, at) }
+  }
+
+  var first_spellings = Map<Text, Text>(), faults = List<Fault>()
+  for at, row in rows {
+    invariant every key, block in first_spellings {
+      any i in 0..at { first_spells(rows, i, key) and rows[i].place?.block == block }
+    }
+
+    invariant every i in 0..at {
+      if rows[i].place is some(seen) { first_spellings.has(resemblance_key(seen.block)) }
+    }
+
+    invariant every i in 0..at {
+      if respells_block(rows, i) { marks(faults, i) }
+    }
+
+    invariant if faults.is_empty() {
+      every i in 0..at {
+        if rows[i].place is some(seen) {
+          first_spellings.get(resemblance_key(seen.block)) == seen.block
+        }
+      }
+    } else {
+      not has_one_spelling_per_block(rows)
+    }
+
+    place = row.place else continue
+    first_spelling = first_spellings.get_or_insert(resemblance_key(place.block), place.block)
+    if first_spelling != place.block {
+      faults.push(Fault { row: at, problem: :respelled_block(place.block, first_spelling) })
+    }
+  }
+
+  faults
+}
+
 pub spec fn has_one_stage_per_block(rows: [Row]) -> Bool {
   every one in rows {
     every other in rows {
@@ -401,6 +457,8 @@ pub fn Problem.message(self) -> Text {
     :wrong_load(known) => "this feeder's typical load is {known} MW"
     :essential(feeder) => "{feeder} is essential, so its block and stage must be -"
     :after_gap(skipped) => "stage {skipped} is skipped; number the stages from 1 with no gaps"
+    :respelled_block(block, first) =>
+      "block {block} resembles {first} above; retype it as that, or give it another name"
     :split_block(block, stage) => "block {block} is in stage {stage} above, and can't be in two"
     :no_band(stage) => "stage {stage} has no target band"
     :under_band(stage, shed, least) =>

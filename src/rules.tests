@@ -58,6 +58,20 @@ test "a block can't be in two stages" {
   expect faults_with("B2", "B1") == [Fault { row: 1, problem: :split_block("B1", 1) }]
 }
 
+test "each row with another spelling of a block is at fault, in whatever stage" {
+  (first, other) =
+    each(("b1", "B1"), ("B1", "B\u{ad}1"), ("B1\u{a0}", "B1"), ("Sü", "SU\u{308}"), ("ß", "SS"))
+  table = "A - - 1\nB {first} 1 1\nC {other} 1 1\nD {first} 1 1\nE {other} 2 1"
+  expect spelling_faults(rows_of(table)) == [
+    Fault { row: 2, problem: :respelled_block(other, first) },
+    Fault { row: 4, problem: :respelled_block(other, first) },
+  ]
+}
+
+test "other likenesses are two blocks" {
+  expect faults_with("B2", each("Bl", "B01", "\u{412}1", "B\u{a0}1")).is_empty()
+}
+
 test "a stage needs a band" {
   expect faults_with("Farm - -", "Farm B3 3") == [Fault { row: 3, problem: :no_band(3) }]
 }
