@@ -875,6 +875,13 @@ fn expect_revision(file: Str, run: CommandResult, list: Str, table: Str) {
   expect read_file(file) == "#> Block table for review\n#>\n{summary}#>\n{table}"
 }
 
+// Returns the path that a run with --revise offered for --from.
+fn revision_named_in(stderr: Str) -> Text {
+  (_, some(rest)) = stderr.cut_text("to resume your edits, keep --revise and add --from ")
+    else panic("no revision was offered")
+  rest.trim()
+}
+
 test "the table in service is carried forward, and can be accepted as it is" with scenarios {
   a_year_later([Visit {}], () => {
     expect_revision("new.txt", run_command(revise, input: "y\n"), two_changes, carried_table)
@@ -1300,5 +1307,19 @@ test "a slip of case or an invisible character doesn't put a block in two stages
     expect run_command(inputs, input: "y\n").exit_code == 0
     expect read_file("table.txt")?.ends_with("#>\n{mended_blocks}") == true
     expect shown(1).contains("\nMill  {slip}  2  10\n#> ^ block {slip} resembles B1 above")
+  })
+}
+
+test "a revision in place that's resumed as offered keeps its list of changes" with scenarios {
+  spares_dock = mended_blocks.replace("Dock  B1  1", "Dock  -   -")
+  by_the_docks([Visit { saves: spares_dock }, Visit {}], () => {
+    write_file("new.txt", mended_blocks)
+    arguments = "feeders.csv bands.csv --revise new.txt --out new.txt"
+    first = run_command(arguments, input: "n\n")
+    expect first.exit_code == 1
+
+    resumed = run_command("{arguments} --from {revision_named_in(first.stderr)}", input: "y\n")
+    list = "Changes from the table in service: 1\nDock: B1 stage 1 -> not dropped\n"
+    expect_revision("new.txt", resumed, list, spares_dock)
   })
 }
