@@ -919,7 +919,7 @@ test "a revision is resumed with its changes counted from the table in service" 
     expect first.exit_code == 1 and after_summary(first.stdout) == four_changes
     expect read_file("new.txt") is none
 
-    second = run_command("{revise} --from {backup_named_in(first.stderr)}", input: "y\n")
+    second = run_command("{revise} --from {revision_named_in(first.stderr)}", input: "y\n")
     expect_revision("new.txt", second, four_changes, mended)
   })
 }
@@ -961,7 +961,7 @@ const revise_in_place = "feeders.csv bands.csv --revise old.txt --out old.txt"
 fn expect_revision_stopped(file: Str, run: CommandResult) {
   expect run.exit_code == 3 and run.stderr.count("changed during the review") == 1
   expect run.stderr.contains("block-review: {file} changed during the review")
-  expect read_file(backup_named_in(run.stderr)) == carried_table
+  expect read_file(revision_named_in(run.stderr)) == carried_table
   expect read_file("new.txt") is none
 }
 
@@ -1146,7 +1146,7 @@ test "a former name that's emptied during the review stops it" with scenarios {
 
     expect run.exit_code == 3 and read_file("new.txt") is none
     expect run.stderr.contains("block-review: feeders.csv changed during the review")
-    expect read_file(backup_named_in(run.stderr)) == table_with_new_names
+    expect read_file(revision_named_in(run.stderr)) == table_with_new_names
   })
 }
 
@@ -1185,7 +1185,7 @@ test "a renamed feeder that's moved has both names, until that table is in servi
     first = run_command(revise, input: "n\n")
     expect first.exit_code == 1 and after_summary(first.stdout) == with_both_names
 
-    resumed = run_command("{revise} --from {backup_named_in(first.stderr)}", input: "y\n")
+    resumed = run_command("{revise} --from {revision_named_in(first.stderr)}", input: "y\n")
     expect_revision("new.txt", resumed, with_both_names, moved)
 
     next = run_command("feeders.csv bands.csv --revise new.txt --out new.txt", input: "y\n")
@@ -1321,5 +1321,48 @@ test "a revision in place that's resumed as offered keeps its list of changes" w
     resumed = run_command("{arguments} --from {revision_named_in(first.stderr)}", input: "y\n")
     list = "Changes from the table in service: 1\nDock: B1 stage 1 -> not dropped\n"
     expect_revision("new.txt", resumed, list, spares_dock)
+  })
+}
+
+type Stopping = says_no | gives_up | editor_fails | is_terminated | input_changes | disk_fills
+
+test "however a run stops, its one offer says to keep --revise just if it had that" with scenarios {
+  stopping = each(Stopping.all)
+  last_visit = Visit {
+    saves: if stopping is :gives_up { "" } else { mended_blocks },
+    lingers: true,
+    exit_code: if stopping is :editor_fails { 1 } else { 0 },
+  }
+
+  by_the_docks([Visit { saves: "Quay - - 10\n" }, last_visit], () => {
+    write_file("old.txt", mended_blocks)
+    (options, offer) = each(
+      ("", "run again with"),
+      (" --from old.txt", "run again with"),
+      (" --revise old.txt", "keep --revise and add"),
+      (" --revise old.txt --from old.txt", "keep --revise and add"),
+    )
+
+    process = start_command("{inputs}{options}")
+    wait_for_lingering_editor()
+    match stopping {
+      :says_no => process.type_text("n\n")
+      :gives_up | :editor_fails => {}
+      :is_terminated => process.signal(:term)
+      :input_changes => {
+        write_file("bands.csv", town_bands)
+        process.type_text("y\n")
+      }
+      :disk_fills => {
+        expect becomes_true(5s, () => process.stderr().contains(write_question))
+        main_host().edit_disk(disk => { disk.free_bytes = 0 })
+        process.type_text("y\n")
+      }
+    }
+
+    expect process.wait_for_exit(10s) is some(code) and code != 0
+    stderr = process.stderr()
+    expect stderr.count("--from") == 1
+    expect stderr.contains("block-review: to resume your edits, {offer} --from ")
   })
 }
