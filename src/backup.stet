@@ -59,26 +59,28 @@ pub fn Backup.keep(edit self, lines: [Text]) {
 }
 
 // For a run that ends without writing its table. The file that's offered is always the newest.
-pub fn Backup.hand_over(self) {
+pub fn Backup.hand_over(self, is_revision: Bool) {
   match (@state, @rescued) {
     (:no_edits, none) => {}
-    (:saved, none) => offer(@path)
+    (:saved, none) => offer(@path, is_revision)
     (:unsaved(text), none) =>
       io.print_error("block-review: your edits are only here:\n{text.trim_end()}")
-    (:no_edits, some(newest)) => offer(newest)
+    (:no_edits, some(newest)) => offer(newest, is_revision)
     (:saved, some(newest)) => {
       io.print_error("block-review: your earlier edits are in {@path}")
-      offer(newest)
+      offer(newest, is_revision)
     }
     (:unsaved(text), some(newest)) => {
       io.print_error("block-review: your earlier edits are only here:\n{text.trim_end()}")
-      offer(newest)
+      offer(newest, is_revision)
     }
   }
 }
 
-fn offer(path: Path) {
-  io.print_error("block-review: to resume your edits, run again with --from {path}")
+// A revision that's resumed with --from alone would be written with no list of changes.
+fn offer(path: Path, is_revision: Bool) {
+  how = if is_revision { "keep --revise and add" } else { "run again with" }
+  io.print_error("block-review: to resume your edits, {how} --from {path}")
 }
 
 // For a run that has written its table.

@@ -332,7 +332,7 @@ fn run(known: Grid, in_service: InService?, start: Draft, out: cli.File, watched
       :broke(reason) => report(3, reason)
     }
 
-    edits.hand_over()
+    edits.hand_over(is_revision: in_service is not none)
     return exit_code
   }
 
