@@ -1366,3 +1366,11 @@ test "however a run stops, its one offer says to keep --revise just if it had th
     expect stderr.contains("block-review: to resume your edits, {offer} --from ")
   })
 }
+
+test "an output in a folder that doesn't exist is refused before the editor opens" with scenarios {
+  in_town([], () => {
+    write_file("feeders.csv", "feeder,load_mw,essential\nQuay,10,no\nTown,90,yes\n")
+    expect run_command("feeders.csv bands.csv --out next_year/new.txt", input: "y\n")
+      == refusal("--out is in a folder that doesn't exist")
+  })
+}

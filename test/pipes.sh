@@ -43,6 +43,16 @@ review 0 : feeders.csv bands.csv -o /dev/stdout
 grep -q '^#> Block table for review' output
 review 0 : feeders.csv bands.csv -o /dev/null
 
+# The table reaches a pipe that's passed as bash passes >(cat > piped.txt), and a named one.
+review 0 : feeders.csv bands.csv -o expected.txt
+{ review 0 : feeders.csv bands.csv -o /dev/fd/3 3>&1 && touch passed; } | cat > piped.txt
+test -e passed
+cmp expected.txt piped.txt
+timeout 60 cat pipe > piped.txt &
+review 0 : feeders.csv bands.csv -o pipe
+wait $!
+cmp expected.txt piped.txt
+
 # A pipe that takes a plain file's place isn't waited for.
 review 3 'mv pipe bands.csv' feeders.csv bands.csv -o table.txt
 grep -qx 'block-review: bands.csv changed during the review' messages
