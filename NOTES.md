@@ -67,6 +67,8 @@
   they can't be, as on a terminal that refuses raw mode, the answer is no.
 - The question says when `--out` would replace a file. One that appears after it's asked isn't
   replaced. `--out` can't be the feeder or band file.
+- `--out` is also refused at the start if it's a socket, a `/dev/fd/N` that isn't open, or a link
+  that can't be followed, as into a folder that doesn't exist.
 - After the yes, an input has changed if it gives other feeders, former names, loads, essential
   marks or bands, even if the table would still pass, or if it can no longer be read or accepted. So
   has a plain file that a pipe has replaced. Every file that has changed is named, `--out` too, and

@@ -1,6 +1,7 @@
 // block-review FEEDERS BANDS --out FILE [--from FILE] [--revise FILE]
 import cli
 import file_changes { Snapshot }
+import file_details
 import io
 import sockets
 import system
@@ -184,15 +185,37 @@ fn first_draft(known: Grid, file: cli.File?, in_service: InService?) -> Draft {
 // Refuses an output that can't be right before the engineer has spent any time on the table.
 fn check_output(options: Options) {
   out = options.out.path()
-  (is_input, is_folder) = (
+  (is_input, obstacle) = (
     io.is_same_file(out, options.feeders.path()) or io.is_same_file(out, options.bands.path()),
-    io.stat(out)?.kind == :folder,
+    obstacle_at(out),
   ) catch e {
     fail Refusal { message: "{e.unquoted()}" }
   }
 
   if is_input { fail Refusal { message: "--out would overwrite an input" } }
-  if is_folder { fail Refusal { message: "--out is a folder" } }
+  if obstacle is some(reason) { fail Refusal { message: "--out {reason}" } }
+}
+
+// Says why no table could be written there, if that's already plain.
+fn obstacle_at(out: Path) -> Str? {
+  kind = io.stat(out)?.kind
+  if kind == :folder { return "is a folder" }
+  if watch.is_stream(out) {
+    return if kind is none { "isn't open" } else { none }
+  }
+
+  if kind == :socket { return "is a socket" }
+  if kind is not none { return none }
+
+  // A save creates the file that a link leads to.
+  file = file_details.resolve_link(out) catch io.Error { reason: :denied, .. } {
+    return "is a link that can't be followed, as into a folder that doesn't exist"
+  }
+
+  // The limits don't let this program look at the folder itself, but only open it for this file.
+  has_no_folder = file.display().ends_with("/")
+    or FileInfo.open_parent(file, :read) is :failed(:missing | :not_folder)
+  if has_no_folder { "is in a folder that doesn't exist" } else { none }
 }
 
 // Shows each stage's share of system load and any list of changes, and asks whether to write the

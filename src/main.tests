@@ -354,9 +354,12 @@ test "a row that follows a comment and a CR is checked" with scenarios {
 test "edits are kept if the engineer says no, or the table can't be written" with scenarios {
   with_engineer([Visit { saves: good_table }], () => {
     (answer, exit_code) = each(("n\n", 1), ("y\n", 3))
-    run = run_command("feeders.csv bands.csv --out missing/table.txt", input: answer)
-    expect run.exit_code == exit_code
-    expect read_file(backup_named_in(run.stderr)) == "{good_table}\n"
+    process = start_command(inputs)
+    expect becomes_true(5s, () => process.stderr().contains("for review?"))
+    main_host().edit_disk(disk => { disk.free_bytes = 0 })
+    process.type_text(answer)
+    expect process.wait_for_exit(5s) == exit_code
+    expect read_file(backup_named_in(process.stderr())) == "{good_table}\n"
   })
 }
 
