@@ -76,7 +76,8 @@
 - A name that's only respelled during the review has changed, whether it's in the table in service
   or is a former name. Former names count even without `--revise`.
 - `--out` is compared by its contents, so one that's there and can't be read is refused at the
-  start. A device, `/dev/stdout`, `/dev/stderr` and `/dev/fd/N` are written to, and not compared.
+  start. A pipe, a device, `/dev/stdout`, `/dev/stderr` and `/dev/fd/N` are written to, and not
+  compared. But a pipe that only appears during the review isn't waited for, and the write fails.
 - The written file is the engineer's lines as they were saved, less trailing spaces, below the
   summary.
 - Saving a table with no rows gives up. The copy of the edits then has the table as it was before,

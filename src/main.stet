@@ -1,5 +1,6 @@
 // block-review FEEDERS BANDS --out FILE [--from FILE] [--revise FILE]
 import cli
+import exec
 import file_changes { Snapshot }
 import file_details
 import io
@@ -123,6 +124,9 @@ claim never uses files except [
 // The claims about what the editor shows and saves are on this one way of opening it.
 claim never uses user.any_editor except [editing.edit_once]
 
+// The editor is the only program that's run. Writing to a pipe runs none.
+claim never uses programs except [user.any_editor, exec.output_to]
+
 // Why a run can't start.
 data Refusal { message: Text }
 
@@ -199,23 +203,31 @@ fn check_output(options: Options) {
 // Says why no table could be written there, if that's already plain.
 fn obstacle_at(out: Path) -> Str? {
   kind = io.stat(out)?.kind
-  if kind == :folder { return "is a folder" }
-  if watch.is_stream(out) {
-    return if kind is none { "isn't open" } else { none }
+  match kind {
+    some(:folder) => return "is a folder"
+    // The runtime has some descriptors of its own, which are of no known kind.
+    none | some(:unknown) if watch.is_stream(out) => return "isn't open"
+    some(:socket) if not watch.is_stream(out) => return "is a socket"
+    none | some(:pipe) => {}
+    else => return none
   }
 
-  if kind == :socket { return "is a socket" }
-  if kind is not none { return none }
-
-  // A save creates the file that a link leads to.
-  file = file_details.resolve_link(out) catch io.Error { reason: :denied, .. } {
+  file = follow_link(out) catch io.Error { reason: :denied, .. } {
     return "is a link that can't be followed, as into a folder that doesn't exist"
   }
+
+  if kind == :pipe { return none }
 
   // The limits don't let this program look at the folder itself, but only open it for this file.
   has_no_folder = file.display().ends_with("/")
     or FileInfo.open_parent(file, :read) is :failed(:missing | :not_folder)
   if has_no_folder { "is in a folder that doesn't exist" } else { none }
+}
+
+// Returns the name that a write goes to. A descriptor in /proc, as zsh passes for >(…), has no
+// other.
+fn follow_link(out: Path) -> Path {
+  if out.display().starts_with("/proc/") { out } else { file_details.resolve_link(out) }
 }
 
 // Shows each stage's share of system load and any list of changes, and asks whether to write the
@@ -266,27 +278,47 @@ fn last_question(file: Str, replaces: Bool) -> Text {
 
 // Fails with :exists or :changed if another table has just been put there. A file that appears
 // while the question is open is left alone whatever it has, since nobody agreed to replace it.
-fn write_table(out: Path, text: Str, replaces: Bool, old_table: Snapshot) {
+fn write_table(out: Path, text: Str, replaces: Bool, watched: Watch) {
   claim before io.save(path, contents, _) { replaces and path == out and contents == text.bytes }
   claim before io.save_new(path, contents, _) { path == out and contents == text.bytes }
   claim before Snapshot.replace_if_unchanged(_, path, contents, _) {
     replaces and path == out and contents == text.bytes
   }
 
-  claim if succeeds {
-    io.save returned _ or io.save_new returned _ or Snapshot.replace_if_unchanged returned _
+  claim before exec.output_to(path, _) {
+    replaces
+      and last follow_link(out) returned path
+      and last io.stat(out) returned some(stat)
+      and stat.kind == :pipe
   }
 
-  claim never uses files except [io.stat, io.save, io.save_new, Snapshot.replace_if_unchanged]
+  claim if succeeds {
+    io.save returned _
+      or io.save_new returned _
+      or Snapshot.replace_if_unchanged returned _
+      or exec.output_to returned _
+  }
+
+  claim never uses files except [
+    io.stat,
+    io.save,
+    io.save_new,
+    Snapshot.replace_if_unchanged,
+    follow_link,
+    exec.output_to,
+  ]
 
   if not replaces {
     io.save_new(out, text)
+  } else if watched.is_out_a_pipe and watch.is_pipe(out) {
+    // Unlike `io.save_or_print`, this can be canceled while it waits for the reader.
+    exec.output_to(follow_link(out), add => add(text))
   } else if watch.is_stream(out) or watch.is_special(out) {
     io.save(out, text)
   } else if io.stat(out) is none {
     watch.no_file.replace_if_unchanged(out, text)
   } else {
-    old_table.replace_if_unchanged(out, text)
+    watched.old_table.replace_if_unchanged(out, text)
   }
 }
 
@@ -326,7 +358,7 @@ fn approve_and_write(
     // A request to stop makes reads fail, which doesn't mean that a file has changed.
     if tasks.is_canceled() { fail Stop.interrupted }
     if not changed.is_empty() { fail Stop.changed(changed) }
-    write_table(out.path(), text, replaces, watched.old_table)
+    write_table(out.path(), text, replaces, watched)
   } catch io.Error(e) {
     if e.reason is :exists | :changed { fail Stop.changed([out.text()]) }
     fail Stop.broke("{e.unquoted()}")

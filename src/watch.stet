@@ -10,6 +10,7 @@ pub data Watch {
   bands: cli.File?,
   in_service: cli.File?,
   old_table: Snapshot,  // This is what --out had when the run began.
+  is_out_a_pipe: Bool,  // One that only appears later isn't waited for.
 }
 
 pub const no_file = Snapshot { bytes: none }
@@ -26,6 +27,7 @@ pub fn Watch.new(
     bands: watchable(bands),
     in_service: if in_service is some(file) { watchable(file) } else { none },
     old_table,
+    is_out_a_pipe: is_pipe(out.path()),
   }
 }
 
@@ -40,6 +42,12 @@ pub fn is_special(path: Path) -> Bool { io.stat(path) is some(stat) and stat.kin
 pub fn is_stream(path: Path) -> Bool {
   name = path.display()
   name is "/dev/stdout" | "/dev/stderr" or name.starts_with("/dev/fd/")
+}
+
+// Whether this is a pipe, other than standard output or standard error.
+pub fn is_pipe(path: Path) -> Bool {
+  path.display() is not "/dev/stdout" | "/dev/stderr" | "/dev/fd/1" | "/dev/fd/2"
+    and io.stat(path)?.kind == :pipe
 }
 
 // Whether a save would take the place of a plain file.

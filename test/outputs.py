@@ -150,13 +150,16 @@ for out in ["folder", "gone/", "gone/.", "table.txt/"]:
     is_refused(out, "folder")
 is_refused(link("to_gone", "gone") + "/new.txt", "folder")
 is_refused(link("into_gone", "gone/new.txt"), "folder")
-is_refused("/dev/fd/99", "isn't open")
+for number in [3, 4, 5, 99]:
+    is_refused(f"/dev/fd/{number}", "isn't open")
 socket.socket(socket.AF_UNIX).bind("socket")
 is_refused("socket", "socket")
 
 for name in ["/dev/stdout", "/dev/fd/1", "/dev/fd/{}"]:
     open_pipe_gets_table(name, is_stdout=True)
 open_pipe_gets_table("/dev/fd/{}")
+if os.path.exists("/proc/self/fd"):
+    open_pipe_gets_table("/proc/self/fd/{}")
 named_pipe_gets_table(named_pipe("pipe"), "pipe", is_reader_late=False)
 named_pipe_gets_table(link("to_pipe", "pipe"), "pipe", is_reader_late=True)
 wait_for_reader_can_be_stopped(has_stalled_reader=False)
