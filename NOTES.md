@@ -1,8 +1,8 @@
 # Notes
 
 ## Open questions about the spec
-1. **Should a cell that's only a line break always be read?** The ticket says that a cell with just a
-   line break, or just a comma, is read. But ditto marks in five ignored columns can hide a feeder
+1. **Should a cell that's only a line break always be read?** The ticket says that a cell with just
+   a line break, or just a comma, is read. But ditto marks in five ignored columns can hide a feeder
    with no cell that has both, which rule 15 forbids:
 
        x,x,Mill,10,no,",","

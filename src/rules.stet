@@ -50,6 +50,8 @@ pub fn find_faults(grid: Grid, rows: [Row]) -> List<Fault> {
     + block_faults(rows)
     + extra_stage_faults(grid, rows)
     + band_faults(grid, rows)
+
+  // Following every rule's faults into the list at once is too much for the prover.
   prove every at in 0..rows.size {
     if is_repeated(grid, rows, at) or has_unknown_load(grid, rows, at) { marks(faults, at) }
   }
