@@ -1,14 +1,7 @@
 # Notes
 
 ## Open questions about the spec
-1. **Should a cell that's only a line break always be read?** The ticket says that a cell with just
-   a line break, or just a comma, is read. But ditto marks in five ignored columns can hide a feeder
-   with no cell that has both, which rule 15 forbids:
-
-       x,x,Mill,10,no,",","
-       ",",Works,50,no,x,x,"
-
-   So a record is also refused if one cell is only a line break and another starts with a comma.
+None.
 
 ## Rules that must always hold
 1. An accepted table lists every known feeder exactly once, at its known load, and no other feeder.
@@ -30,7 +23,9 @@
     written table.
 13. A feeder that's only renamed keeps its block and stage, and gives the crews no work.
 14. A revision never guesses whose a row is.
-15. No feeder or band is lost inside another's cell.
+15. No feeder or band is lost inside another's cell, with one limit that the owner accepts. Ditto
+    marks in several ignored columns can still hide one, if a space follows the mark that ends a
+    line. README.md has the example.
 16. No two blocks in an accepted table have names that resemble each other.
 
 ## Other rules
