@@ -285,6 +285,43 @@ test "an output that can't be right is refused before the editor opens" with sce
   })
 }
 
+const quay_feeders = "feeder,load_mw,essential\nQuay,10,no\nTown,90,yes\n"
+
+test "--out can't be an input under another name" with scenarios {
+  in_town([], () => {
+    write_file("feeders.csv", quay_feeders)
+    expect run_command("feeders.csv bands.csv --out ./bands.csv", input: "y\n")
+      == refusal("--out would overwrite an input")
+  })
+}
+
+test "a bad band file is named before a bad feeder file" with scenarios {
+  in_town([], () => {
+    write_file("feeders.csv", quay_feeders.replace("10", "-10"))
+    write_file("bands.csv", "{town_bands}3,8,12\n")
+    expect run_command("feeders.csv bands.csv --out new.txt", input: "y\n")
+      == refusal("bands.csv: line 3: expected stage 2")
+  })
+}
+
+test "a bad feeder file is named before a bad --out" with scenarios {
+  in_town([], () => {
+    write_file("feeders.csv", quay_feeders.replace("yes", ""))
+    expect run_command("feeders.csv bands.csv --out next_year/new.txt", input: "y\n")
+      == refusal("feeders.csv: line 3: essential must be yes or no")
+  })
+}
+
+test "a bad --out is named before a bad table in service" with scenarios {
+  in_town([], () => {
+    write_file("feeders.csv", quay_feeders)
+    write_file("old.txt", "# no rows\n")
+    write_file("tables/2026.txt", "old\n")
+    expect run_command("feeders.csv bands.csv --revise old.txt --out tables", input: "y\n")
+      == refusal("--out is a folder")
+  })
+}
+
 test "a table that was written can be revised in place" with scenarios {
   with_engineer([Visit { saves: "# Agreed\n{good_table}" }, Visit {}], () => {
     expect run_command(inputs, input: "y\n") == accepted
@@ -1125,6 +1162,18 @@ test "a row that could be either of two feeders is refused, even when resuming" 
   })
 }
 
+test "a feeder that could be either of two rows is refused" with scenarios {
+  in_town([], () => {
+    write_file(
+      "feeders.csv",
+      "feeder,load_mw,essential,former_name\nQuay,10,no,Dock\nTown,90,yes,\n",
+    )
+    write_file("old.txt", "Quay B1 1 6\nDOCK - - 4\nTown - - 90\n")
+    expect run_command(revise, input: "y\n")
+      == refusal("old.txt: the rows for Quay and DOCK could both be feeder Quay; {advice} Quay")
+  })
+}
+
 test "without --revise, a former name can be any feeder's" with scenarios {
   after_renames([Visit {}], () => {
     write_file("feeders.csv", renamed_feeders.replace("Harbour", each("CLINIC", "Mill Road")))
@@ -1246,6 +1295,23 @@ test "ditto marks that would hide a feeder or a band are refused" with scenarios
 
     write_file(file, text)
     expect run_command(inputs, input: "y\n") == refusal("{file}: line 3: {line_break}")
+  })
+}
+
+test "so are ditto marks on both sides of a feeder" with scenarios {
+  in_town([], () => {
+    write_file(
+      "feeders.csv",
+      """
+        a,b,feeder,load_mw,essential,c,d,e
+        x,x,Mill,10,no,",","
+        ",",Works,50,no,x,x,"
+        x,x,Town,40,yes,x,x,x
+
+        """,
+    )
+    expect run_command("feeders.csv bands.csv --out new.txt", input: "y\n")
+      == refusal("feeders.csv: line 2: {line_break}")
   })
 }
 

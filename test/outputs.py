@@ -8,29 +8,32 @@ import select
 import signal
 import socket
 import subprocess
+import textwrap
 import time
 
 PROGRAM = os.environ["PROGRAM"]
 TOP = pathlib.Path.cwd()
 OPENED = TOP / "opened"
+EDIT = "echo '# my edit' >> \"$1\""
 (TOP / "temp").mkdir()
 (TOP / "folder").mkdir()
 
 # The table is several times what a pipe holds.
 feeders = "".join(f"Feeder {number},1,no\n" for number in range(10_000))
 (TOP / "feeders.csv").write_text("feeder,load_mw,essential\n" + feeders)
+(TOP / "quay.csv").write_text("feeder,load_mw,essential\nQuay,10,no\nTown,90,yes\n")
 (TOP / "bands.csv").write_text("stage,min_percent,max_percent\n1,8,12\n")
 
 
 @contextlib.contextmanager
-def started(out, meanwhile=":", stdout=subprocess.DEVNULL, pass_fds=()):
-    """Starts a run that edits its table and says yes."""
+def started(out, editor=EDIT, feeders="feeders.csv", stdout=subprocess.DEVNULL, pass_fds=()):
+    """Starts a run that says yes. Its editor is a shell script."""
     OPENED.unlink(missing_ok=True)
-    (TOP / "editor").write_text(f"touch opened; echo '# my edit' >> \"$1\"; {meanwhile}")
+    (TOP / "editor").write_text(f"touch opened; {editor}")
     (TOP / "answer").write_text("y\n")
     with open("answer") as answer, open("messages", "w") as messages:
         run = subprocess.Popen(
-            [PROGRAM, "feeders.csv", "bands.csv", "--out", out],
+            [PROGRAM, feeders, "bands.csv", "--out", out],
             env=dict(os.environ, VISUAL="sh ./editor", TMPDIR=str(TOP / "temp")),
             stdin=answer, stdout=stdout, stderr=messages, pass_fds=pass_fds,
         )
@@ -139,9 +142,45 @@ def table_that_replaces_the_pipe_is_kept():
     assert_edits_are_offered()
 
 
+QUAY_SUMMARY = """\
+System load is 100.000 MW.
+stage  feeders  shed MW   share       target     target MW
+    1        1   10.000  10.00%  8.00-12.00%  8.000-12.000
+  all        1   10.000  10.00%
+"""
+
+QUAY_TABLE = f"""\
+#> Block table for review
+#>
+{textwrap.indent(QUAY_SUMMARY, "#> ")}#>
+# feeder  block  stage  load MW
+Quay      B1         1   10.000
+Town      -          -   90.000
+"""
+
+
+def link_stays_and_its_file_is_replaced():
+    file = TOP / "tables" / "2027.txt"
+    file.parent.mkdir()
+    file.write_text("old")
+    assert exit_code(link("current.txt", "tables/2027.txt"), editor=":", feeders="quay.csv") == 0
+    assert messages().startswith("Replace current.txt with this table for review?")
+    assert os.path.islink("current.txt") and file.read_text() == QUAY_TABLE
+
+
+def standard_output_is_added_to_and_not_compared():
+    log = TOP / "log"
+    log.write_text("earlier\n")
+    with log.open("a") as stdout:
+        assert exit_code("/dev/stdout", editor=":", feeders="quay.csv", stdout=stdout) == 0
+    assert log.read_text() == "earlier\n" + QUAY_SUMMARY + QUAY_TABLE
+
+
 file_gets_table("folder/new.txt", "folder/new.txt")
 file_gets_table(link("to_folder", "folder") + "/../beside.txt", "beside.txt")
 file_gets_table(link("to_new_file", "folder/linked.txt"), "folder/linked.txt")
+link_stays_and_its_file_is_replaced()
+standard_output_is_added_to_and_not_compared()
 assert exit_code("/dev/null") == 0
 
 for out in ["gone/new.txt", "folder/gone/new.txt", "gone/../new.txt", "table.txt/new.txt"]:
@@ -168,5 +207,5 @@ reader_that_leaves_fails_the_write()
 table_that_replaces_the_pipe_is_kept()
 
 # A pipe that appears during the review isn't waited for.
-assert exit_code("late", meanwhile="mkfifo late") == 3
+assert exit_code("late", editor=f"{EDIT}; mkfifo late") == 3
 assert_edits_are_offered()
