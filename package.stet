@@ -5,4 +5,4 @@ limits src/main.stet
   may read args
   may edit $--out, $-o, $TMPDIR, /tmp
   may run anything  // The editor is whatever VISUAL or EDITOR names.
-  only src/editing, src/main may use programs  // Writing to a pipe counts as that too.
+  only src/editing, src/output may use programs  // Writing to a pipe counts as that too.

@@ -2,7 +2,6 @@
 import cli
 import exec
 import file_changes { Snapshot }
-import file_details
 import io
 import sockets
 import system
@@ -13,6 +12,7 @@ import ./carry
 import ./draft { Draft }
 import ./editing { Stop }
 import ./grid { Grid }
+import ./output { Output }
 import ./proposal
 import ./questions
 import ./renames
@@ -41,13 +41,13 @@ Options is cli.Cli {
 
 // What's written is the table that the engineer last saved and then approved, below the summary
 // that they saw. It goes where they agreed to, and passes against the files that they named.
-claim before write_table(path, text, replaces, _) {
+claim before Output.write(out, text, replaces) {
   last read_grid(options) returned known
     and (any cli.read<Options>(_, _, _, _, _) returned given { given == options })
     and last read_in_service(options, known) returned in_service
     and last editing.edit_until_it_passes returned table
     and last approve(known, in_service, table, options.out, replaces) returned true
-    and path == options.out.path()
+    and out.file == options.out
     and draft.read(text).lines == table.lines
     and review.has_summary(text, review.last_summary(known, in_service, table), table.lines.size)
     and review.passes(known, table.lines)
@@ -55,7 +55,7 @@ claim before write_table(path, text, replaces, _) {
 
 // After the yes, each input is read again, and still gives what the table was checked against. Only
 // one that isn't a plain file is let off.
-claim before write_table(_, _, _, _) {
+claim before Output.write(_, _, _) {
   last read_grid(options) returned known
     and (is_not_plain(options.feeders)
       or after approve(_, _, _, _, _) returned _ { has_read_feeders(options.feeders, known) })
@@ -65,7 +65,7 @@ claim before write_table(_, _, _, _) {
 
 // The table in service is the one that --revise names. It's read again too, and still gives the
 // settings that the changes were counted from.
-claim before write_table(_, _, _, _) {
+claim before Output.write(_, _, _) {
   last read_in_service(options, _) returned in_service and match (options.revise, in_service) {
     (some(file), some(was)) => is_not_plain(file)
       or after approve(_, _, _, _, _) returned _ { has_read_settings(file, was) }
@@ -105,12 +105,13 @@ claim before Snapshot.replace_if_unchanged(expected, path, _, _) {
   }
 }
 
-claim before io.save(path, _, _) inside write_table {
-  watch.is_stream(path) or last io.stat(path) returned some(stat) and stat.kind != :file
+claim before io.save(path, _, _) inside Output.write {
+  output.name_kind(path) is :standard_stream | :descriptor
+    or last io.stat(path) returned some(stat) and stat.kind != :file
 }
 
 // The copy of the edits stays until the table is safely written.
-claim before Backup.discard(_) { write_table returned _ }
+claim before Backup.discard(_) { Output.write returned _ }
 
 claim never uses files except [
   files.read,
@@ -118,7 +119,7 @@ claim never uses files except [
   Backup.keep,
   Backup.discard,
   Backup.rescue,
-  write_table,
+  Output.write,
 ]
 
 // The claims about what the editor shows and saves are on this one way of opening it.
@@ -187,47 +188,17 @@ fn first_draft(known: Grid, file: cli.File?, in_service: InService?) -> Draft {
 }
 
 // Refuses an output that can't be right before the engineer has spent any time on the table.
-fn check_output(options: Options) {
-  out = options.out.path()
+fn check_output(options: Options, out: Output) {
+  path = out.file.path()
   (is_input, obstacle) = (
-    io.is_same_file(out, options.feeders.path()) or io.is_same_file(out, options.bands.path()),
-    obstacle_at(out),
+    io.is_same_file(path, options.feeders.path()) or io.is_same_file(path, options.bands.path()),
+    out.obstacle(),
   ) catch e {
     fail Refusal { message: "{e.unquoted()}" }
   }
 
   if is_input { fail Refusal { message: "--out would overwrite an input" } }
   if obstacle is some(reason) { fail Refusal { message: "--out {reason}" } }
-}
-
-// Says why no table could be written there, if that's already plain.
-fn obstacle_at(out: Path) -> Str? {
-  kind = io.stat(out)?.kind
-  match kind {
-    some(:folder) => return "is a folder"
-    // The runtime has some descriptors of its own, which are of no known kind.
-    none | some(:unknown) if watch.is_stream(out) => return "isn't open"
-    some(:socket) if not watch.is_stream(out) => return "is a socket"
-    none | some(:pipe) => {}
-    else => return none
-  }
-
-  file = follow_link(out) catch io.Error { reason: :denied, .. } {
-    return "is a link that can't be followed, as into a folder that doesn't exist"
-  }
-
-  if kind == :pipe { return none }
-
-  // The limits don't let this program look at the folder itself, but only open it for this file.
-  has_no_folder = file.display().ends_with("/")
-    or FileInfo.open_parent(file, :read) is :failed(:missing | :not_folder)
-  if has_no_folder { "is in a folder that doesn't exist" } else { none }
-}
-
-// Returns the name that a write goes to. A descriptor in /proc, as zsh passes for >(…), has no
-// other.
-fn follow_link(out: Path) -> Path {
-  if out.display().starts_with("/proc/") { out } else { file_details.resolve_link(out) }
 }
 
 // Shows each stage's share of system load and any list of changes, and asks whether to write the
@@ -276,57 +247,11 @@ fn last_question(file: Str, replaces: Bool) -> Text {
   }
 }
 
-// Fails with :exists or :changed if another table has just been put there. A file that appears
-// while the question is open is left alone whatever it has, since nobody agreed to replace it.
-fn write_table(out: Path, text: Str, replaces: Bool, watched: Watch) {
-  claim before io.save(path, contents, _) { replaces and path == out and contents == text.bytes }
-  claim before io.save_new(path, contents, _) { path == out and contents == text.bytes }
-  claim before Snapshot.replace_if_unchanged(_, path, contents, _) {
-    replaces and path == out and contents == text.bytes
-  }
-
-  claim before exec.output_to(path, _) {
-    replaces
-      and last follow_link(out) returned path
-      and last io.stat(out) returned some(stat)
-      and stat.kind == :pipe
-  }
-
-  claim if succeeds {
-    io.save returned _
-      or io.save_new returned _
-      or Snapshot.replace_if_unchanged returned _
-      or exec.output_to returned _
-  }
-
-  claim never uses files except [
-    io.stat,
-    io.save,
-    io.save_new,
-    Snapshot.replace_if_unchanged,
-    follow_link,
-    exec.output_to,
-  ]
-
-  if not replaces {
-    io.save_new(out, text)
-  } else if watched.is_out_a_pipe and watch.is_pipe(out) {
-    // Unlike `io.save_or_print`, this can be canceled while it waits for the reader.
-    exec.output_to(follow_link(out), add => add(text))
-  } else if watch.is_stream(out) or watch.is_special(out) {
-    io.save(out, text)
-  } else if io.stat(out) is none {
-    watch.no_file.replace_if_unchanged(out, text)
-  } else {
-    watched.old_table.replace_if_unchanged(out, text)
-  }
-}
-
 fn review_and_write(
   known: Grid,
   in_service: InService?,
   start: Draft,
-  out: cli.File,
+  out: Output,
   watched: Watch,
   edit edits: Backup,
 ) {
@@ -346,21 +271,21 @@ fn approve_and_write(
   known: Grid,
   in_service: InService?,
   table: Draft,
-  out: cli.File,
+  out: Output,
   watched: Watch,
 ) {
   {
-    replaces = io.exists(out.path())
-    if not approve(known, in_service, table, out, replaces) { fail Stop.abandoned }
+    replaces = io.exists(out.file.path())
+    if not approve(known, in_service, table, out.file, replaces) { fail Stop.abandoned }
     text = review.for_reviewers(known, in_service, table)
     changed = watched.changed_files(known, in_service, out)
 
     // A request to stop makes reads fail, which doesn't mean that a file has changed.
     if tasks.is_canceled() { fail Stop.interrupted }
     if not changed.is_empty() { fail Stop.changed(changed) }
-    write_table(out.path(), text, replaces, watched)
+    out.write(text, replaces)
   } catch io.Error(e) {
-    if e.reason is :exists | :changed { fail Stop.changed([out.text()]) }
+    if e.reason is :exists | :changed { fail Stop.changed([out.file.text()]) }
     fail Stop.broke("{e.unquoted()}")
   }
 }
@@ -371,7 +296,7 @@ fn report(exit_code: u8, message: Str) -> u8 {
 }
 
 // Runs the review, says how it ended, and returns the exit code.
-fn run(known: Grid, in_service: InService?, start: Draft, out: cli.File, watched: Watch) -> u8 {
+fn run(known: Grid, in_service: InService?, start: Draft, out: Output, watched: Watch) -> u8 {
   claim after review_and_write(_, _, _, _, _, _) failed _ { Backup.hand_over called }
 
   var edits = Backup.new()
@@ -392,17 +317,18 @@ fn run(known: Grid, in_service: InService?, start: Draft, out: cli.File, watched
   }
 
   as_cleanup(() => edits.discard())
-  report(0, "wrote {out.text()}")
+  report(0, "wrote {out.file.text()}")
 }
 
 fn main() -> u8 {
   options = cli.read<Options>("block-review") catch e { return cli.report(e) }
-  watched = Watch.new(options.feeders, options.bands, options.revise, options.out) catch e {
+  out = Output.new(options.out) catch e { return report(2, e.unquoted()) }
+  watched = Watch.new(options.feeders, options.bands, options.revise) catch e {
     return report(2, e.unquoted())
   }
 
   known = read_grid(options) catch e { return report(2, e.message) }
-  check_output(options) catch e { return report(2, e.message) }
+  check_output(options, out) catch e { return report(2, e.message) }
   in_service = read_in_service(options, known) catch e { return report(2, e.message) }
   start = first_draft(known, options.start, in_service) catch e { return report(2, e.message) }
 
@@ -411,7 +337,7 @@ fn main() -> u8 {
   (exit_code, received) = sockets.until_signal(
     [:hup, :int, :quit, :term],
     5s,
-    () => run(known, in_service, start, options.out, watched),
+    () => run(known, in_service, start, out, watched),
   )
   if received is some(signal) { Signals.exit_with_signal(signal) }
   exit_code
