@@ -247,47 +247,84 @@ fn last_question(file: Str, replaces: Bool) -> Text {
   }
 }
 
-fn review_and_write(
-  known: Grid,
-  in_service: InService?,
-  start: Draft,
-  out: Output,
-  watched: Watch,
-  edit edits: Backup,
-) {
-  // Even a table that wasn't edited is copied, since the file that it came from may be gone.
-  claim after approve_and_write(_, _, table, _, _) failed :changed(_) {
-    Backup.keep(_, table.lines) returned _
+// What a run works from. All of it is read and checked before the editor opens.
+type Session { known: Grid, in_service: InService?, start: Draft, watched: Watch, out: Output }
+
+// Only the first refusal is reported, so the order of these steps matters.
+fn Session.new(options: Options) -> Session {
+  (out, watched) = (
+    Output.new(options.out),
+    Watch.new(options.feeders, options.bands, options.revise),
+  ) catch e {
+    fail Refusal { message: "{e.unquoted()}" }
   }
 
-  table = editing.edit_until_it_passes(known, start, edit edits)
-  approve_and_write(known, in_service, table, out, watched) catch e {
-    if e is :changed(_) { as_cleanup(() => edits.keep(table.lines)) }
-    fail e
-  }
+  known = read_grid(options)
+  check_output(options, out)
+  in_service = read_in_service(options, known)
+  start = first_draft(known, options.start, in_service)
+  Session { known, in_service, start, watched, out }
 }
 
-fn approve_and_write(
-  known: Grid,
-  in_service: InService?,
-  table: Draft,
-  out: Output,
-  watched: Watch,
-) {
+// Has the table edited and written, says how that ended, and returns the exit code.
+fn Session.run(self) -> u8 {
+  claim after editing.edit_until_it_passes(_, _, _) failed _ { Backup.hand_over called }
+  claim after Session.write_if_approved(_, _) failed _ { Backup.hand_over called }
+
+  // Even a table that wasn't edited is copied, since the file that it came from may be gone.
+  claim before Backup.hand_over(_, _) {
+    after Session.write_if_approved(_, table) failed :changed(_) {
+      Backup.keep(_, table.lines) returned _
+    }
+  }
+
+  var edits = Backup.new()
+  table = editing.edit_until_it_passes(@known, @start, edit edits) catch stop {
+    return @report_stop(stop, edits)
+  }
+
+  @write_if_approved(table) catch stop {
+    if stop is :changed(_) { as_cleanup(() => edits.keep(table.lines)) }
+    return @report_stop(stop, edits)
+  }
+
+  as_cleanup(() => edits.discard())
+  report(0, "wrote {@out.file.text()}")
+}
+
+// Fails with a `Stop` unless the engineer says yes, no file has changed and the write succeeds.
+fn Session.write_if_approved(self, table: Draft) {
   {
-    replaces = io.exists(out.file.path())
-    if not approve(known, in_service, table, out.file, replaces) { fail Stop.abandoned }
-    text = review.for_reviewers(known, in_service, table)
-    changed = watched.changed_files(known, in_service, out)
+    replaces = io.exists(@out.file.path())
+    if not approve(@known, @in_service, table, @out.file, replaces) { fail Stop.abandoned }
+    text = review.for_reviewers(@known, @in_service, table)
+    changed = @watched.changed_files(@known, @in_service, @out)
 
     // A request to stop makes reads fail, which doesn't mean that a file has changed.
     if tasks.is_canceled() { fail Stop.interrupted }
     if not changed.is_empty() { fail Stop.changed(changed) }
-    out.write(text, replaces)
+    @out.write(text, replaces)
   } catch io.Error(e) {
-    if e.reason is :exists | :changed { fail Stop.changed([out.file.text()]) }
+    if e.reason is :exists | :changed { fail Stop.changed([@out.file.text()]) }
     fail Stop.broke("{e.unquoted()}")
   }
+}
+
+// Says why no table was written and where the edits are, and returns the exit code.
+fn Session.report_stop(self, stop: Stop, edits: Backup) -> u8 {
+  exit_code = match stop {
+    :no_editor => report(2, "set VISUAL or EDITOR to the editor that you want to use")
+    :abandoned => report(1, "nothing was written")
+    :interrupted => report(3, "the run was interrupted")
+    :changed(files) => {
+      for file in files { _ = report(3, "{file} changed during the review") }
+      report(3, "nothing was written")
+    }
+    :broke(reason) => report(3, reason)
+  }
+
+  edits.hand_over(is_revision: @in_service is not none)
+  exit_code
 }
 
 // Prints the message on standard error, with any control characters escaped, and returns the code.
@@ -295,50 +332,13 @@ fn report(exit_code: u8, message: Str) -> u8 {
   io.report(exit_code, "block-review: {system.unquoted_line(message)}")
 }
 
-// Runs the review, says how it ended, and returns the exit code.
-fn run(known: Grid, in_service: InService?, start: Draft, out: Output, watched: Watch) -> u8 {
-  claim after review_and_write(_, _, _, _, _, _) failed _ { Backup.hand_over called }
-
-  var edits = Backup.new()
-  review_and_write(known, in_service, start, out, watched, edit edits) catch stop {
-    exit_code = match stop {
-      :no_editor => report(2, "set VISUAL or EDITOR to the editor that you want to use")
-      :abandoned => report(1, "nothing was written")
-      :interrupted => report(3, "the run was interrupted")
-      :changed(files) => {
-        for file in files { _ = report(3, "{file} changed during the review") }
-        report(3, "nothing was written")
-      }
-      :broke(reason) => report(3, reason)
-    }
-
-    edits.hand_over(is_revision: in_service is not none)
-    return exit_code
-  }
-
-  as_cleanup(() => edits.discard())
-  report(0, "wrote {out.file.text()}")
-}
-
 fn main() -> u8 {
   options = cli.read<Options>("block-review") catch e { return cli.report(e) }
-  out = Output.new(options.out) catch e { return report(2, e.unquoted()) }
-  watched = Watch.new(options.feeders, options.bands, options.revise) catch e {
-    return report(2, e.unquoted())
-  }
-
-  known = read_grid(options) catch e { return report(2, e.message) }
-  check_output(options, out) catch e { return report(2, e.message) }
-  in_service = read_in_service(options, known) catch e { return report(2, e.message) }
-  start = first_draft(known, options.start, in_service) catch e { return report(2, e.message) }
+  session = Session.new(options) catch e { return report(2, e.message) }
 
   // From here on there may be edits to keep, so a signal cancels the run before it ends it. An open
   // editor still has Ctrl-C and Ctrl-\ to itself.
-  (exit_code, received) = sockets.until_signal(
-    [:hup, :int, :quit, :term],
-    5s,
-    () => run(known, in_service, start, out, watched),
-  )
+  (exit_code, received) = sockets.until_signal([:hup, :int, :quit, :term], 5s, () => session.run())
   if received is some(signal) { Signals.exit_with_signal(signal) }
   exit_code
 }
