@@ -49,7 +49,15 @@ fn fake_editor() -> u8 {
   }
 }
 
-fn with_engineer(visits: [Visit], scene: fn()) {
+// What feeders.csv, bands.csv and old.txt have when a test begins.
+data Files { feeders: Text, bands: Text, in_service: Text? = none }
+
+const one_band = "stage,min_percent,max_percent\n1,8,12\n"
+const two_bands = "stage,min_percent,max_percent\n1,8,12\n2,8,12\n"
+const sample = Files { feeders: samples.feeders_file, bands: samples.bands_file }
+
+// Runs the scene on a machine with these files, and expects the editor to get just these visits.
+fn with_engineer(files: Files, visits: [Visit], scene: fn()) {
   settings: [Str] = ["EDITOR=edit", "TMPDIR=temp"]
   scenarios.run(
     main,
@@ -57,8 +65,9 @@ fn with_engineer(visits: [Visit], scene: fn()) {
     settings: settings,
     other_programs: _ => fake_editor(),
     () => {
-      write_file("feeders.csv", samples.feeders_file)
-      write_file("bands.csv", samples.bands_file)
+      write_file("feeders.csv", files.feeders)
+      write_file("bands.csv", files.bands)
+      if files.in_service is some(table) { write_file("old.txt", table) }
       write_file("temp/.keep", "")
       for number, visit in visits {
         write_file("visits/{number}", [visit.exit_code])
@@ -81,7 +90,7 @@ fn refusal(message: Str) -> CommandResult {
 }
 
 test "the proposal is opened, and can be accepted as it is" with scenarios {
-  with_engineer([Visit {}], () => {
+  with_engineer(sample, [Visit {}], () => {
     expect run_command(inputs, input: "y\n") == accepted
     expect draft.read(shown(0)).lines == [
       "# feeder   block  stage  load MW",
@@ -101,7 +110,7 @@ test "a faulty table is reopened with comments until it passes" with scenarios {
     Visit { saves: skips_a_stage },
     Visit { saves: good_table },
   ]
-  with_engineer(visits, () => {
+  with_engineer(sample, visits, () => {
     expect run_command(inputs, input: "y\n") == accepted
     expect shown(1).contains("\nHospital B1 1 60\n#> ^ Hospital is essential")
     expect shown(2).contains("\nQuay B2 3 10\n#> ^ stage 2 is skipped")
@@ -111,15 +120,19 @@ test "a faulty table is reopened with comments until it passes" with scenarios {
 const again_question = "The table is unchanged, with 2 problems. Edit it again? [Y/n]\n"
 
 test "a faulty table that's left unchanged is reopened if the engineer wants" with scenarios {
-  with_engineer([Visit { saves: drops_hospital }, Visit {}, Visit { saves: good_table }], () => {
-    expect run_command(inputs, input: each("\ny\n", "y\ny\n"))
-      == CommandResult { stdout: good_summary, stderr: again_question + write_question + wrote }
-    expect shown(2) == shown(1)
-  })
+  with_engineer(
+    sample,
+    [Visit { saves: drops_hospital }, Visit {}, Visit { saves: good_table }],
+    () => {
+      expect run_command(inputs, input: each("\ny\n", "y\ny\n"))
+        == CommandResult { stdout: good_summary, stderr: again_question + write_question + wrote }
+      expect shown(2) == shown(1)
+    },
+  )
 }
 
 test "an editor that changes nothing isn't started forever" with scenarios {
-  with_engineer([Visit {}], () => {
+  with_engineer(sample, [Visit {}], () => {
     write_file("start.txt", drops_hospital)
     expect run_command("{inputs} --from start.txt", input: each("", "n\n")) == CommandResult {
       exit_code: 1,
@@ -130,6 +143,7 @@ test "an editor that changes nothing isn't started forever" with scenarios {
 
 test "deleting every row gives up" with scenarios {
   with_engineer(
+    sample,
     [Visit { saves: each("", "#> Title\n# feeder   block  stage  load MW\n\n") }],
     () => {
       expect run_command(inputs)
@@ -139,21 +153,21 @@ test "deleting every row gives up" with scenarios {
 }
 
 test "an editor that fails stops the run" with scenarios {
-  with_engineer([Visit { exit_code: 1 }], () => {
+  with_engineer(sample, [Visit { exit_code: 1 }], () => {
     expect run_command(inputs)
       == CommandResult { exit_code: 3, stderr: "block-review: the editor exited with code 1\n" }
   })
 }
 
 test "there has to be an editor" with scenarios {
-  with_engineer([], () => {
+  with_engineer(sample, [], () => {
     expect run_command("EDITOR= {inputs}")
       == refusal("set VISUAL or EDITOR to the editor that you want to use")
   })
 }
 
 test "names the input that can't be used" with scenarios {
-  with_engineer([], () => {
+  with_engineer(sample, [], () => {
     write_file("bad.csv", "feeder,load_mw,essential\nA,1,maybe\n")
     expect run_command("feeders.csv gone.csv -o table.txt")
       == refusal("gone.csv: no such file or folder")
@@ -170,7 +184,7 @@ test "names the input that can't be used" with scenarios {
 
 test "the file has the summary and the engineer's lines, and none of the old comments"
     with scenarios {
-  with_engineer([Visit { saves: "# Agreed\n#> ^ an old fault\n{good_table}" }], () => {
+  with_engineer(sample, [Visit { saves: "# Agreed\n#> ^ an old fault\n{good_table}" }], () => {
     expect run_command(inputs, input: "YES\n") == accepted
     expect read_file("table.txt") == """
       #> Block table for review
@@ -191,7 +205,7 @@ test "the file has the summary and the engineer's lines, and none of the old com
 test "a line that's saved in Latin-1 is reported, and isn't written with a character lost"
     with scenarios {
   in_utf8 = "# checked with René\n{good_table}"
-  with_engineer([Visit {}, Visit { saves: in_utf8 }], () => {
+  with_engineer(sample, [Visit {}, Visit { saves: in_utf8 }], () => {
     in_latin1: List<u8> = concat(["# checked with Ren", [u8(0xe9)], "\n{good_table}"])
     write_file("visits/0.text", in_latin1)
     expect run_command(inputs, input: "y\n") == accepted
@@ -202,14 +216,14 @@ test "a line that's saved in Latin-1 is reported, and isn't written with a chara
 }
 
 test "nothing is written without a yes" with scenarios {
-  with_engineer([Visit {}], () => {
+  with_engineer(sample, [Visit {}], () => {
     expect run_command(inputs, input: each("", "\n", "no\n", "yep\n")).exit_code == 1
     expect read_file("table.txt") is none
   })
 }
 
 test "on a terminal, only a yes writes the table" with scenarios {
-  with_engineer([Visit {}], () => {
+  with_engineer(sample, [Visit {}], () => {
     keys = each("y\r", "n\r", "\r", "\u{3}", "\u{4}")
     process = start_command(inputs, has_terminal: true)
     expect becomes_true(5s, () => process.terminal_output().contains("for review?"))
@@ -221,7 +235,7 @@ test "on a terminal, only a yes writes the table" with scenarios {
 }
 
 test "the summary is on the terminal that asks, once, wherever the output goes" with scenarios {
-  with_engineer([Visit {}], () => {
+  with_engineer(sample, [Visit {}], () => {
     is_piped = each(false, true)
     process = start_command(
       "TERM={each("xterm", "dumb")} {inputs}",
@@ -239,7 +253,7 @@ fn wait_for_lingering_editor() {
 }
 
 test "what's typed while the editor is open doesn't answer the last question" with scenarios {
-  with_engineer([Visit { lingers: true }], () => {
+  with_engineer(sample, [Visit { lingers: true }], () => {
     process = start_command("TERM={each("xterm", "dumb")} {inputs}", has_terminal: true)
     wait_for_lingering_editor()
     process.type_text(each("y\r", "y", "y\ry\ryes\r", "n\r"))
@@ -255,7 +269,7 @@ test "what's typed while the editor is open doesn't answer the last question" wi
 }
 
 test "the question says when a file would be replaced" with scenarios {
-  with_engineer([Visit {}, Visit {}], () => {
+  with_engineer(sample, [Visit {}, Visit {}], () => {
     write_file("table.txt", "old")
     expect run_command(inputs, input: "n\n").stderr.starts_with("Replace table.txt with this table")
     expect read_file("table.txt") == "old"
@@ -266,7 +280,7 @@ test "the question says when a file would be replaced" with scenarios {
 
 test "of two engineers who are asked at once, the second doesn't overwrite the first"
     with scenarios {
-  with_engineer([Visit { saves: "# slow\n{good_table}" }, Visit {}], () => {
+  with_engineer(sample, [Visit { saves: "# slow\n{good_table}" }, Visit {}], () => {
     slow = start_command(inputs)
     expect becomes_true(5s, () => slow.stderr().contains(write_question))
     expect run_command(inputs, input: "y\n") == accepted
@@ -278,44 +292,42 @@ test "of two engineers who are asked at once, the second doesn't overwrite the f
 }
 
 test "an output that can't be right is refused before the editor opens" with scenarios {
-  with_engineer([], () => {
+  with_engineer(sample, [], () => {
     expect run_command("feeders.csv bands.csv -o {each("./feeders.csv", "bands.csv")}")
       == refusal("--out would overwrite an input")
     expect run_command("feeders.csv bands.csv -o temp") == refusal("--out is a folder")
   })
 }
 
-const quay_feeders = "feeder,load_mw,essential\nQuay,10,no\nTown,90,yes\n"
+const quay = Files {
+  feeders: "feeder,load_mw,essential\nQuay,10,no\nTown,90,yes\n",
+  bands: one_band,
+}
 
 test "--out can't be an input under another name" with scenarios {
-  in_town([], () => {
-    write_file("feeders.csv", quay_feeders)
+  with_engineer(quay, [], () => {
     expect run_command("feeders.csv bands.csv --out ./bands.csv", input: "y\n")
       == refusal("--out would overwrite an input")
   })
 }
 
 test "a bad band file is named before a bad feeder file" with scenarios {
-  in_town([], () => {
-    write_file("feeders.csv", quay_feeders.replace("10", "-10"))
-    write_file("bands.csv", "{town_bands}3,8,12\n")
+  files = Files { feeders: quay.feeders.replace("10", "-10"), bands: "{one_band}3,8,12\n" }
+  with_engineer(files, [], () => {
     expect run_command("feeders.csv bands.csv --out new.txt", input: "y\n")
       == refusal("bands.csv: line 3: expected stage 2")
   })
 }
 
 test "a bad feeder file is named before a bad --out" with scenarios {
-  in_town([], () => {
-    write_file("feeders.csv", quay_feeders.replace("yes", ""))
+  with_engineer(Files { ..quay, feeders: quay.feeders.replace("yes", "") }, [], () => {
     expect run_command("feeders.csv bands.csv --out next_year/new.txt", input: "y\n")
       == refusal("feeders.csv: line 3: essential must be yes or no")
   })
 }
 
 test "a bad --out is named before a bad table in service" with scenarios {
-  in_town([], () => {
-    write_file("feeders.csv", quay_feeders)
-    write_file("old.txt", "# no rows\n")
+  with_engineer(Files { ..quay, in_service: "# no rows\n" }, [], () => {
     write_file("tables/2026.txt", "old\n")
     expect run_command("feeders.csv bands.csv --revise old.txt --out tables", input: "y\n")
       == refusal("--out is a folder")
@@ -323,7 +335,7 @@ test "a bad --out is named before a bad table in service" with scenarios {
 }
 
 test "a table that was written can be revised in place" with scenarios {
-  with_engineer([Visit { saves: "# Agreed\n{good_table}" }, Visit {}], () => {
+  with_engineer(sample, [Visit { saves: "# Agreed\n{good_table}" }, Visit {}], () => {
     expect run_command(inputs, input: "y\n") == accepted
     first = read_file("table.txt")
     expect run_command("{inputs} --from table.txt", input: "y\n").exit_code == 0
@@ -339,16 +351,20 @@ fn backup_named_in(stderr: Str) -> Text {
 
 test "edits can be resumed, however the editing ended" with scenarios {
   ending = each(Visit {}, Visit { saves: "" }, Visit { exit_code: 1 })
-  with_engineer([Visit { saves: drops_hospital }, ending, Visit { saves: good_table }], () => {
-    kept = backup_named_in(run_command(inputs).stderr)
-    expect run_command("{inputs} --from {kept}", input: "y\n") == accepted
-    expect shown(2) == shown(1)
-  })
+  with_engineer(
+    sample,
+    [Visit { saves: drops_hospital }, ending, Visit { saves: good_table }],
+    () => {
+      kept = backup_named_in(run_command(inputs).stderr)
+      expect run_command("{inputs} --from {kept}", input: "y\n") == accepted
+      expect shown(2) == shown(1)
+    },
+  )
 }
 
 test "comments that are saved while giving up are kept, below the earlier table" with scenarios {
   (saved, comment) = each(("#> Title\n# mine\n\n", "# mine"), ("# Quay B1 1 10", "# Quay B1 1 10"))
-  with_engineer([Visit { saves: drops_hospital }, Visit { saves: saved }], () => {
+  with_engineer(sample, [Visit { saves: drops_hospital }, Visit { saves: saved }], () => {
     run = run_command(inputs)
     expect run.exit_code == 1 and run.stderr.starts_with("block-review: nothing was written\n")
     expect read_file(backup_named_in(run.stderr)) == "{drops_hospital}\n{comment}\n"
@@ -357,7 +373,7 @@ test "comments that are saved while giving up are kept, below the earlier table"
 
 test "a table that's saved with any kind of line ending is read" with scenarios {
   saved = "#> Title\n{good_table}\n".replace("\n", each("\n", "\r\n", "\r"))
-  with_engineer([Visit { saves: saved }], () => {
+  with_engineer(sample, [Visit { saves: saved }], () => {
     expect run_command(inputs, input: "y\n") == accepted
     expect read_file("table.txt")?.ends_with("#>\n{good_table}\n") == true
   })
@@ -365,13 +381,13 @@ test "a table that's saved with any kind of line ending is read" with scenarios 
 
 test "a table with CR line endings and one last LF isn't taken for giving up" with scenarios {
   saved = "#> Title\n{good_table}".replace("\n", "\r") + "\n"
-  with_engineer([Visit { saves: saved }], () => {
+  with_engineer(sample, [Visit { saves: saved }], () => {
     expect run_command(inputs, input: "y\n") == accepted
   })
 }
 
 test "a table with CR line endings can be resumed" with scenarios {
-  with_engineer([Visit {}], () => {
+  with_engineer(sample, [Visit {}], () => {
     write_file("start.txt", "#> Title\n{good_table}\n".replace("\n", "\r"))
     expect run_command("{inputs} --from start.txt", input: "y\n") == accepted
   })
@@ -382,14 +398,14 @@ test "a row that follows a comment and a CR is checked" with scenarios {
     Visit { saves: "{good_table}\n# moved\rHospital B1 1 60\n" },
     Visit { saves: good_table },
   ]
-  with_engineer(visits, () => {
+  with_engineer(sample, visits, () => {
     expect run_command(inputs, input: "y\n") == accepted
     expect shown(1).contains("\nHospital B1 1 60\n#> ^ Hospital is listed 2 times")
   })
 }
 
 test "edits are kept if the engineer says no, or the table can't be written" with scenarios {
-  with_engineer([Visit { saves: good_table }], () => {
+  with_engineer(sample, [Visit { saves: good_table }], () => {
     (answer, exit_code) = each(("n\n", 1), ("y\n", 3))
     process = start_command(inputs)
     expect becomes_true(5s, () => process.stderr().contains("for review?"))
@@ -401,7 +417,7 @@ test "edits are kept if the engineer says no, or the table can't be written" wit
 }
 
 test "what a failing editor saved isn't accepted, or lost" with scenarios {
-  with_engineer([Visit { saves: good_table, exit_code: 1 }], () => {
+  with_engineer(sample, [Visit { saves: good_table, exit_code: 1 }], () => {
     run = run_command(inputs, input: "y\n")
     expect run.exit_code == 3 and read_file("table.txt") is none
     expect read_file(backup_named_in(run.stderr)) == good_table
@@ -411,7 +427,7 @@ test "what a failing editor saved isn't accepted, or lost" with scenarios {
 test "resuming after a failed editor starts from what it saved, and not from the visit before"
     with scenarios {
   visits = [Visit { saves: drops_hospital }, Visit { saves: good_table, exit_code: 1 }, Visit {}]
-  with_engineer(visits, () => {
+  with_engineer(sample, visits, () => {
     kept = backup_named_in(run_command(inputs).stderr)
     expect run_command("{inputs} --from {kept}", input: "y\n") == accepted
   })
@@ -429,7 +445,7 @@ fn backups() -> List<Text> {
 }
 
 test "edits outlast a kill, and are tidied away once the table is written" with scenarios {
-  with_engineer([Visit { saves: good_table }], () => {
+  with_engineer(sample, [Visit { saves: good_table }], () => {
     process = start_command(inputs)
     expect becomes_true(5s, () => process.stderr().contains(write_question))
     if each(true, false) {
@@ -444,7 +460,7 @@ test "edits outlast a kill, and are tidied away once the table is written" with 
 
 test "what's saved in an open editor outlasts a lost terminal or a kill" with scenarios {
   visits = [Visit { saves: drops_hospital }, Visit { saves: good_table, lingers: true }]
-  with_engineer(visits, () => {
+  with_engineer(sample, visits, () => {
     process = start_command(inputs, has_terminal: true)
     wait_for_lingering_editor()
     signal: unix.SignalKind = each(:hup, :term, :kill)
@@ -462,7 +478,7 @@ test "what's saved in an open editor outlasts a lost terminal or a kill" with sc
 }
 
 test "Ctrl-C at a plain question says where the edits are" with scenarios {
-  with_engineer([Visit { saves: good_table }], () => {
+  with_engineer(sample, [Visit { saves: good_table }], () => {
     process = start_command(inputs)
     expect becomes_true(5s, () => process.stderr().contains(write_question))
     process.signal(:int)
@@ -475,7 +491,7 @@ test "any request to stop, at any question, ends the run and names the edits" wi
   (saved, question) = each((Text(good_table), "for review?"), (drops_hospital, "Edit it again?"))
   var visits: List<Visit> = [Visit { saves: saved }]
   if saved == drops_hospital { visits.push(Visit {}) }
-  with_engineer(visits, () => {
+  with_engineer(sample, visits, () => {
     process = start_command("TERM={each("xterm", "dumb")} {inputs}", has_terminal: true)
     expect becomes_true(5s, () => process.terminal_output().contains(question))
     signal: unix.SignalKind = each(:hup, :int, :quit, :term)
@@ -498,7 +514,7 @@ test "however a run ends, it offers the last save, and names any earlier copy" w
     exit_code: if ending is :editor_fails { 1 } else { 0 },
   })
 
-  with_engineer(visits, () => {
+  with_engineer(sample, visits, () => {
     process = start_command(inputs)
     wait_for_lingering_editor()
     match ending {
@@ -515,7 +531,7 @@ test "however a run ends, it offers the last save, and names any earlier copy" w
 }
 
 test "whatever fails after the yes, the file is whole and the edits are somewhere" with scenarios {
-  with_engineer([Visit { saves: good_table }], () => {
+  with_engineer(sample, [Visit { saves: good_table }], () => {
     replaces = each(false, true)
     if replaces { write_file("table.txt", "old") }
     before = read_file("table.txt")
@@ -536,19 +552,14 @@ test "whatever fails after the yes, the file is whole and the edits are somewher
   })
 }
 
-const town_feeders = "feeder,load_mw,essential\nMill Road,10,no\nClinic,10,no\nTown,80,no\n"
-const town_bands = "stage,min_percent,max_percent\n1,8,12\n"
-const drops_clinic = "Mill Road - - 10\nClinic B1 1 10\nTown - - 80\n"
-const essential_clinic = town_feeders.replace("Clinic,10,no", "Clinic,10,yes")
-const saves_and_lingers = Visit { saves: drops_clinic, lingers: true }
-
-fn in_town(visits: [Visit], scene: fn()) {
-  with_engineer(visits, () => {
-    write_file("feeders.csv", town_feeders)
-    write_file("bands.csv", town_bands)
-    scene()
-  })
+const town = Files {
+  feeders: "feeder,load_mw,essential\nMill Road,10,no\nClinic,10,no\nTown,80,no\n",
+  bands: one_band,
 }
+
+const drops_clinic = "Mill Road - - 10\nClinic B1 1 10\nTown - - 80\n"
+const essential_clinic = town.feeders.replace("Clinic,10,no", "Clinic,10,yes")
+const saves_and_lingers = Visit { saves: drops_clinic, lingers: true }
 
 type Pause = in_editor | at_question
 
@@ -575,7 +586,7 @@ fn expect_stop_for(file: Str, run: CommandResult) {
 }
 
 test "a feeder that's marked essential during the review isn't written in a block" with scenarios {
-  in_town([saves_and_lingers, Visit {}], () => {
+  with_engineer(town, [saves_and_lingers, Visit {}], () => {
     run = say_yes_after(each(Pause.all), inputs, () => write_file("feeders.csv", essential_clinic))
     expect_stop_for("feeders.csv", run)
     expect read_file("table.txt") is none
@@ -591,8 +602,8 @@ test "a feeder that's marked essential during the review isn't written in a bloc
 }
 
 test "a band that changes during the review stops it, even if the table meets it" with scenarios {
-  in_town([saves_and_lingers], () => {
-    narrower = town_bands.replace("1,8,12", "1,9,12")
+  with_engineer(town, [saves_and_lingers], () => {
+    narrower = one_band.replace("1,8,12", "1,9,12")
     run = say_yes_after(each(Pause.all), inputs, () => write_file("bands.csv", narrower))
     expect_stop_for("bands.csv", run)
     expect read_file("table.txt") is none
@@ -600,7 +611,7 @@ test "a band that changes during the review stops it, even if the table meets it
 }
 
 test "the feeders' order and an ignored column can change during the review" with scenarios {
-  in_town([saves_and_lingers], () => {
+  with_engineer(town, [saves_and_lingers], () => {
     resaved = "feeder,load_mw,essential,notes\nTown,80,no,a\nClinic,10,no,b\nMill Road,10,no,c\n"
     run = say_yes_after(each(Pause.all), inputs, () => write_file("feeders.csv", resaved))
     expect run.exit_code == 0 and read_file("table.txt")?.ends_with("#>\n{drops_clinic}") == true
@@ -621,7 +632,7 @@ table Revision | file: Str     | from: Str           | to: Str {
 }
 
 test "any change to what an input gives stops the review" with scenarios {
-  in_town([saves_and_lingers], () => {
+  with_engineer(town, [saves_and_lingers], () => {
     revision = each(Revision.all)
     was = read_file(revision.file) else panic("the town has both files")
     run = say_yes_after(each(Pause.all), inputs, () => {
@@ -636,7 +647,7 @@ test "any change to what an input gives stops the review" with scenarios {
 type Damage = removed | emptied | not_utf8 | now_a_folder
 
 test "an input that can no longer be read stops the review" with scenarios {
-  in_town([saves_and_lingers], () => {
+  with_engineer(town, [saves_and_lingers], () => {
     (file, damage) = (each("feeders.csv", "bands.csv"), each(Damage.all))
     run = say_yes_after(:at_question, inputs, () => {
       scenarios.remove_file(file)
@@ -654,7 +665,7 @@ test "an input that can no longer be read stops the review" with scenarios {
 }
 
 test "a request to stop just after the yes isn't taken for a changed file" with scenarios {
-  in_town([Visit { saves: drops_clinic }], () => {
+  with_engineer(town, [Visit { saves: drops_clinic }], () => {
     process = start_command(inputs)
     expect becomes_true(5s, () => process.stderr().contains(write_question))
     _ = sim.pause_at_file_operation(
@@ -677,7 +688,7 @@ const old_table = "Mill Road B1 1 10\nClinic - - 10\nTown - - 80\n"
 const other_table = old_table.replace("B1", "B2")
 
 test "a table that's put at --out during the review isn't replaced" with scenarios {
-  in_town([saves_and_lingers], () => {
+  with_engineer(town, [saves_and_lingers], () => {
     is_revision = each(true, false)
     if is_revision { write_file("table.txt", old_table) }
     run = say_yes_after(each(Pause.all), if is_revision { revising } else { inputs }, () => {
@@ -690,7 +701,7 @@ test "a table that's put at --out during the review isn't replaced" with scenari
 }
 
 test "if --out has only been removed, the table is written" with scenarios {
-  in_town([saves_and_lingers], () => {
+  with_engineer(town, [saves_and_lingers], () => {
     write_file("table.txt", old_table)
     run = say_yes_after(each(Pause.all), revising, () => scenarios.remove_file("table.txt"))
     expect run.exit_code == 0 and read_file("table.txt")?.ends_with("#>\n{drops_clinic}") == true
@@ -705,7 +716,7 @@ fn set_out(contents: Text?) {
 }
 
 test "whatever happens to --out, a yes only replaces what was there at the start" with scenarios {
-  in_town([saves_and_lingers], () => {
+  with_engineer(town, [saves_and_lingers], () => {
     states: List<Text?> = [none, "", old_table, other_table]
     (at_start, at_question, at_yes) = (states[each(0..4)], states[each(0..4)], states[each(0..4)])
     set_out(at_start)
@@ -728,7 +739,7 @@ test "whatever happens to --out, a yes only replaces what was there at the start
 
 test "of two engineers who say yes at once, one writes, and the other keeps their edits"
     with scenarios {
-  in_town([Visit { saves: drops_clinic }, Visit { saves: other_table }], () => {
+  with_engineer(town, [Visit { saves: drops_clinic }, Visit { saves: other_table }], () => {
     if each(true, false) { write_file("table.txt", old_table) }
     first = start_command(inputs)
     expect becomes_true(5s, () => first.stderr().contains("for review?"))
@@ -754,7 +765,7 @@ test "of two engineers who say yes at once, one writes, and the other keeps thei
 }
 
 test "a table that wasn't edited is offered too, once another has taken its place" with scenarios {
-  in_town([Visit { lingers: true }], () => {
+  with_engineer(town, [Visit { lingers: true }], () => {
     write_file("table.txt", drops_clinic)
     run = say_yes_after(:in_editor, revising, () => write_file("table.txt", other_table))
     expect_stop_for("table.txt", run)
@@ -762,7 +773,7 @@ test "a table that wasn't edited is offered too, once another has taken its plac
 }
 
 test "every file that has changed is named" with scenarios {
-  in_town([saves_and_lingers], () => {
+  with_engineer(town, [saves_and_lingers], () => {
     files = ["feeders.csv", "bands.csv", "table.txt"]
     run = say_yes_after(:in_editor, inputs, () => {
       for file in files { write_file(file, "") }
@@ -773,31 +784,33 @@ test "every file that has changed is named" with scenarios {
 }
 
 test "a feeder under a second spelling is refused before the editor opens" with scenarios {
-  with_engineer([], () => {
-    (rows, reason) = each(
-      (
-        "General Hospital,10,yes\nGeneral\u{a0}Hospital,10,no\nTown,80,no",
-        "line 3: General\u{a0}Hospital resembles the name on line 2",
-      ),
-      (
-        "General Hospital,10,yes\nGENERAL HOSPITAL,10,no\nTown,80,no",
-        "line 3: GENERAL HOSPITAL resembles the name on line 2",
-      ),
-      ("Søby,10,no\nTown,80,no\nSØBY,10,no", "line 4: SØBY resembles the name on line 2"),
-      (
-        "Water Works,10,yes\nTown,80,no\nWater \u{200b} Wor\u{ad}ks\u{a0},10,no",
-        "line 4: Water \u{200b} Wor\u{ad}ks\u{a0} resembles the name on line 2",
-      ),
-    )
+  (rows, reason) = each(
+    (
+      "General Hospital,10,yes\nGeneral\u{a0}Hospital,10,no\nTown,80,no",
+      "line 3: General\u{a0}Hospital resembles the name on line 2",
+    ),
+    (
+      "General Hospital,10,yes\nGENERAL HOSPITAL,10,no\nTown,80,no",
+      "line 3: GENERAL HOSPITAL resembles the name on line 2",
+    ),
+    ("Søby,10,no\nTown,80,no\nSØBY,10,no", "line 4: SØBY resembles the name on line 2"),
+    (
+      "Water Works,10,yes\nTown,80,no\nWater \u{200b} Wor\u{ad}ks\u{a0},10,no",
+      "line 4: Water \u{200b} Wor\u{ad}ks\u{a0} resembles the name on line 2",
+    ),
+  )
 
-    write_file("feeders.csv", "feeder,load_mw,essential\n{rows}\n")
-    write_file("bands.csv", town_bands)
-    expect run_command(inputs, input: "y\n") == refusal("feeders.csv: {reason}")
-  })
+  with_engineer(
+    Files { feeders: "feeder,load_mw,essential\n{rows}\n", bands: one_band },
+    [],
+    () => {
+      expect run_command(inputs, input: "y\n") == refusal("feeders.csv: {reason}")
+    },
+  )
 }
 
 test "if keys that were typed early can't be thrown away, the answer is no" with scenarios {
-  in_town([saves_and_lingers], () => {
+  with_engineer(town, [saves_and_lingers], () => {
     process = start_command("TERM={each("xterm", "dumb")} {inputs}", has_terminal: true)
     wait_for_lingering_editor()
     Terminal.set_input_mode.answer_next(:failed(:denied))
@@ -809,11 +822,8 @@ test "if keys that were typed early can't be thrown away, the answer is no" with
 
 test "blank lines in a table with CR LF endings are written as they were saved" with scenarios {
   saved = "Bus 1 12 - - 10\n\nBus 11 2 B1 1 10\n\n\nTown - - 80\n"
-  in_town([Visit { saves: saved.replace("\n", "\r\n") }], () => {
-    write_file(
-      "feeders.csv",
-      town_feeders.replace("Mill Road", "Bus 1 12").replace("Clinic", "Bus 11 2"),
-    )
+  feeders = town.feeders.replace("Mill Road", "Bus 1 12").replace("Clinic", "Bus 11 2")
+  with_engineer(Files { ..town, feeders }, [Visit { saves: saved.replace("\n", "\r\n") }], () => {
     expect run_command(inputs, input: "y\n").exit_code == 0
     expect read_file("table.txt")?.ends_with("10.00%\n#>\n{saved}") == true
   })
@@ -843,39 +853,38 @@ const last_years_table = """
 
   """
 
-fn a_year_later(visits: [Visit], scene: fn()) {
-  with_engineer(visits, () => {
-    write_file("feeders.csv", this_years_feeders)
-    write_file("bands.csv", "stage,min_percent,max_percent\n1,8,12\n2,8,12\n")
-    write_file("old.txt", last_years_table)
-    scene()
-  })
+const a_year_later = Files {
+  feeders: this_years_feeders,
+  bands: two_bands,
+  in_service: last_years_table,
 }
 
 test "a table in service that can't be used is refused before the editor opens" with scenarios {
-  a_year_later([], () => {
-    (lines, reason) = each(
-      ("\n# Mill Road B1 1 10", "the table has no rows"),
-      (
-        "Mill Road B1 1 10\n\nClinic B2 - 9\nMill Road - - 10",
-        "line 4: give both a block and a stage, or - for both",
-      ),
-      ("Old Quay B1 1 10\nClinic B2 2 9\nOld  Quay - - 4", "line 4: Old Quay is listed twice"),
-      (
-        "Clinic B2 2 9\nMill Road B1 1 10\nCLINIC - - 9",
-        "line 4: CLINIC resembles the name on line 2",
-      ),
-    )
+  (lines, reason) = each(
+    ("\n# Mill Road B1 1 10", "the table has no rows"),
+    (
+      "Mill Road B1 1 10\n\nClinic B2 - 9\nMill Road - - 10",
+      "line 4: give both a block and a stage, or - for both",
+    ),
+    ("Old Quay B1 1 10\nClinic B2 2 9\nOld  Quay - - 4", "line 4: Old Quay is listed twice"),
+    (
+      "Clinic B2 2 9\nMill Road B1 1 10\nCLINIC - - 9",
+      "line 4: CLINIC resembles the name on line 2",
+    ),
+  )
 
-    write_file("old.txt", "#> Block table for review\n{lines}\n")
-    expect run_command(revise, input: "y\n") == refusal("old.txt: {reason}")
-  })
+  with_engineer(
+    Files { ..a_year_later, in_service: "#> Block table for review\n{lines}\n" },
+    [],
+    () => {
+      expect run_command(revise, input: "y\n") == refusal("old.txt: {reason}")
+    },
+  )
 }
 
 test "a table in service that can't be read is refused, even when resuming" with scenarios {
-  a_year_later([], () => {
+  with_engineer(Files { ..a_year_later, in_service: none }, [], () => {
     write_file("start.txt", last_years_table)
-    scenarios.remove_file("old.txt")
     expect run_command(each(Text(revise), "{revise} --from start.txt"))
       == refusal("old.txt: no such file or folder")
   })
@@ -923,7 +932,7 @@ fn revision_named_in(stderr: Str) -> Text {
 }
 
 test "the table in service is carried forward, and can be accepted as it is" with scenarios {
-  a_year_later([Visit {}], () => {
+  with_engineer(a_year_later, [Visit {}], () => {
     expect_revision("new.txt", run_command(revise, input: "y\n"), two_changes, carried_table)
     expect shown(0).starts_with("#> This table passes every check.\n")
     expect read_file("old.txt") == last_years_table
@@ -931,7 +940,7 @@ test "the table in service is carried forward, and can be accepted as it is" wit
 }
 
 test "with --from too, nothing is carried forward" with scenarios {
-  a_year_later([Visit {}], () => {
+  with_engineer(a_year_later, [Visit {}], () => {
     expect run_command("{revise} --from old.txt").exit_code == 1
     expect draft.read(shown(0)) == draft.read(last_years_table)
   })
@@ -951,8 +960,8 @@ test "a revision is resumed with its changes counted from the table in service" 
 
     """
 
-  a_year_later([Visit { saves: mended }, Visit {}], () => {
-    write_file("feeders.csv", this_years_feeders.replace("Clinic,9,no", "Clinic,9,yes"))
+  feeders = this_years_feeders.replace("Clinic,9,no", "Clinic,9,yes")
+  with_engineer(Files { ..a_year_later, feeders }, [Visit { saves: mended }, Visit {}], () => {
     first = run_command(revise, input: "n\n")
     expect shown(0).starts_with("#> This table has 1 problem.\n")
     expect shown(0).contains("\nClinic      B2  2       9\n#> ^ Clinic is essential")
@@ -965,7 +974,7 @@ test "a revision is resumed with its changes counted from the table in service" 
 }
 
 test "a revision that's revised again in place has no changes, and the same lines" with scenarios {
-  a_year_later([Visit {}, Visit {}], () => {
+  with_engineer(a_year_later, [Visit {}, Visit {}], () => {
     expect run_command(revise, input: "y\n").exit_code == 0
     again = run_command("feeders.csv bands.csv --revise new.txt --out new.txt", input: "y\n")
     expect_revision("new.txt", again, no_changes, carried_table)
@@ -974,8 +983,8 @@ test "a revision that's revised again in place has no changes, and the same line
 
 test "a control character is replaced alike in the list that's shown and the one that's written"
     with scenarios {
-  a_year_later([Visit {}], () => {
-    write_file("old.txt", last_years_table.replace("Old Quay", "Old\u{1b}[2KQuay"))
+  in_service = last_years_table.replace("Old Quay", "Old\u{1b}[2KQuay")
+  with_engineer(Files { ..a_year_later, in_service }, [Visit {}], () => {
     expect_revision(
       "new.txt",
       run_command(revise, input: "y\n"),
@@ -986,7 +995,7 @@ test "a control character is replaced alike in the list that's shown and the one
 }
 
 test "the list of changes is on the terminal that asks, wherever the output goes" with scenarios {
-  a_year_later([Visit {}], () => {
+  with_engineer(a_year_later, [Visit {}], () => {
     is_piped = each(false, true)
     process = start_command(revise, has_piped_output: is_piped, has_terminal: true)
     expect becomes_true(5s, () => process.terminal_output().contains("for review?"))
@@ -1019,7 +1028,7 @@ table Resetting     | from: Str       | to: Str {
 }
 
 test "any change to what the table in service gives stops the review" with scenarios {
-  a_year_later([Visit { lingers: true }], () => {
+  with_engineer(a_year_later, [Visit { lingers: true }], () => {
     resetting = each(Resetting.all)
     changed = last_years_table.replace(resetting.from, resetting.to)
     arguments = each(revise, revise_in_place)
@@ -1030,7 +1039,7 @@ test "any change to what the table in service gives stops the review" with scena
 }
 
 test "a table in service that's removed stops the review, even if it's --out" with scenarios {
-  a_year_later([Visit { lingers: true }], () => {
+  with_engineer(a_year_later, [Visit { lingers: true }], () => {
     arguments = each(revise, revise_in_place)
     run = say_yes_after(each(Pause.all), arguments, () => scenarios.remove_file("old.txt"))
     expect_revision_stopped("old.txt", run)
@@ -1039,7 +1048,7 @@ test "a table in service that's removed stops the review, even if it's --out" wi
 }
 
 test "its comments, loads and order can change, unless it's also --out" with scenarios {
-  a_year_later([Visit { lingers: true }], () => {
+  with_engineer(a_year_later, [Visit { lingers: true }], () => {
     changed = each(
       "# checked\n{last_years_table.replace("66.000", "61")}",
       last_years_table.lines().reversed().join("\n"),
@@ -1058,7 +1067,7 @@ test "its comments, loads and order can change, unless it's also --out" with sce
 
 test "it's named once if it's --out under another name, and beside --out if it isn't"
     with scenarios {
-  a_year_later([Visit { lingers: true }], () => {
+  with_engineer(a_year_later, [Visit { lingers: true }], () => {
     (out, named) = each(("./old.txt", "./old.txt"), ("new.txt", "old.txt new.txt"))
     run = say_yes_after(:in_editor, revise.replace("new.txt", out), () => {
       for file in ["old.txt", "new.txt"] { write_file(file, other_table) }
@@ -1074,7 +1083,7 @@ test "it's named once if it's --out under another name, and beside --out if it i
 }
 
 test "a revision stops if another has replaced the table in service first" with scenarios {
-  a_year_later([Visit {}, Visit {}], () => {
+  with_engineer(a_year_later, [Visit {}, Visit {}], () => {
     slow = start_command(each(revise, revise_in_place))
     expect becomes_true(5s, () => slow.stderr().contains("for review?"))
     quick = run_command(revise_in_place, input: "y\n")
@@ -1101,47 +1110,44 @@ const table_with_old_names = """
 
   """
 
-fn after_renames(visits: [Visit], scene: fn()) {
-  a_year_later(visits, () => {
-    write_file("feeders.csv", renamed_feeders)
-    write_file("old.txt", table_with_old_names)
-    scene()
-  })
+const renamed = Files {
+  feeders: renamed_feeders,
+  bands: two_bands,
+  in_service: table_with_old_names,
 }
 
 test "a former name that a table couldn't have is refused, with or without --revise"
     with scenarios {
-  after_renames([], () => {
-    (feeders, reason) = each(
-      (
-        renamed_feeders.replace("Mill Road", "#2 Mill Road"),
-        "line 2: former_name: a name can't start with #, as comments do",
-      ),
-      (
-        renamed_feeders.replace("Harbour", "Har\u{1b}bour"),
-        "line 4: former_name: the name has a control character",
-      ),
-      (
-        renamed_feeders.replace("Harbour", "S\u{fffd}by"),
-        "line 4: former_name: the name has U+FFFD, which stands for a character that was lost",
-      ),
-      (
-        " Former_Name ,feeder,load_mw,essential\nMill Road,Mill Lane,10.5,no\n  ,Clinic,9,no\n"
-          + "  #Harbour,Wharf,11,no\n,Town,69.5,no\n",
-        "line 4: former_name: a name can't start with #, as comments do",
-      ),
-    )
+  (feeders, reason) = each(
+    (
+      renamed_feeders.replace("Mill Road", "#2 Mill Road"),
+      "line 2: former_name: a name can't start with #, as comments do",
+    ),
+    (
+      renamed_feeders.replace("Harbour", "Har\u{1b}bour"),
+      "line 4: former_name: the name has a control character",
+    ),
+    (
+      renamed_feeders.replace("Harbour", "S\u{fffd}by"),
+      "line 4: former_name: the name has U+FFFD, which stands for a character that was lost",
+    ),
+    (
+      " Former_Name ,feeder,load_mw,essential\nMill Road,Mill Lane,10.5,no\n  ,Clinic,9,no\n"
+        + "  #Harbour,Wharf,11,no\n,Town,69.5,no\n",
+      "line 4: former_name: a name can't start with #, as comments do",
+    ),
+  )
 
-    write_file("feeders.csv", feeders)
+  with_engineer(Files { ..renamed, feeders }, [], () => {
     expect run_command(each(revise, inputs), input: "y\n") == refusal("feeders.csv: {reason}")
   })
 }
 
 test "a former name that's added during the review stops it, and an empty column doesn't"
     with scenarios {
-  in_town([saves_and_lingers], () => {
+  with_engineer(town, [saves_and_lingers], () => {
     cell = each("", "Surgery")
-    resaved = town_feeders
+    resaved = town.feeders
       .replace("essential", "essential,former_name")
       .replace(",no", ",no,")
       .replace("Clinic,10,no,", "Clinic,10,no,{cell}")
@@ -1154,8 +1160,8 @@ const advice =
   "give each row today's name, or an unused one if it's retired, and empty the former_name of"
 
 test "a row that could be either of two feeders is refused, even when resuming" with scenarios {
-  after_renames([], () => {
-    write_file("feeders.csv", renamed_feeders.replace("Harbour", "CLINIC"))
+  feeders = renamed_feeders.replace("Harbour", "CLINIC")
+  with_engineer(Files { ..renamed, feeders }, [], () => {
     expect run_command(each(Text(revise), "{revise} --from old.txt"), input: "y\n") == refusal(
       "old.txt: the row for Clinic could be feeder Clinic or feeder Wharf; {advice} Wharf"
     )
@@ -1163,20 +1169,21 @@ test "a row that could be either of two feeders is refused, even when resuming" 
 }
 
 test "a feeder that could be either of two rows is refused" with scenarios {
-  in_town([], () => {
-    write_file(
-      "feeders.csv",
-      "feeder,load_mw,essential,former_name\nQuay,10,no,Dock\nTown,90,yes,\n",
-    )
-    write_file("old.txt", "Quay B1 1 6\nDOCK - - 4\nTown - - 90\n")
+  files = Files {
+    feeders: "feeder,load_mw,essential,former_name\nQuay,10,no,Dock\nTown,90,yes,\n",
+    bands: one_band,
+    in_service: "Quay B1 1 6\nDOCK - - 4\nTown - - 90\n",
+  }
+
+  with_engineer(files, [], () => {
     expect run_command(revise, input: "y\n")
       == refusal("old.txt: the rows for Quay and DOCK could both be feeder Quay; {advice} Quay")
   })
 }
 
 test "without --revise, a former name can be any feeder's" with scenarios {
-  after_renames([Visit {}], () => {
-    write_file("feeders.csv", renamed_feeders.replace("Harbour", each("CLINIC", "Mill Road")))
+  feeders = renamed_feeders.replace("Harbour", each("CLINIC", "Mill Road"))
+  with_engineer(Files { ..renamed, feeders }, [Visit {}], () => {
     expect run_command(inputs, input: "y\n").exit_code == 0
   })
 }
@@ -1191,7 +1198,7 @@ const table_with_new_names = """
   """
 
 test "a former name that's emptied during the review stops it" with scenarios {
-  after_renames([Visit { lingers: true }], () => {
+  with_engineer(renamed, [Visit { lingers: true }], () => {
     run = say_yes_after(each(Pause.all), revise, () => {
       write_file("feeders.csv", renamed_feeders.replace("Harbour", ""))
     })
@@ -1203,14 +1210,14 @@ test "a former name that's emptied during the review stops it" with scenarios {
 }
 
 test "the table that's edited has to use today's names" with scenarios {
-  after_renames([Visit {}], () => {
+  with_engineer(renamed, [Visit {}], () => {
     expect run_command("{revise} --from old.txt").exit_code == 1
     expect shown(0).contains("\n#> ^ Mill Road isn't a known feeder\n")
   })
 }
 
 test "renamed feeders keep their blocks, and give the crews no work" with scenarios {
-  after_renames([Visit {}], () => {
+  with_engineer(renamed, [Visit {}], () => {
     expect_revision("new.txt", run_command(revise, input: "y\n"), no_changes, table_with_new_names)
     expect shown(0).starts_with("#> This table passes every check.\n")
   })
@@ -1233,45 +1240,42 @@ test "a renamed feeder that's moved has both names, until that table is in servi
 
     """
 
-  after_renames([Visit { saves: moved }, Visit {}, Visit { saves: table_with_new_names }], () => {
-    first = run_command(revise, input: "n\n")
-    expect first.exit_code == 1 and after_summary(first.stdout) == with_both_names
+  with_engineer(
+    renamed,
+    [Visit { saves: moved }, Visit {}, Visit { saves: table_with_new_names }],
+    () => {
+      first = run_command(revise, input: "n\n")
+      expect first.exit_code == 1 and after_summary(first.stdout) == with_both_names
 
-    resumed = run_command("{revise} --from {revision_named_in(first.stderr)}", input: "y\n")
-    expect_revision("new.txt", resumed, with_both_names, moved)
+      resumed = run_command("{revise} --from {revision_named_in(first.stderr)}", input: "y\n")
+      expect_revision("new.txt", resumed, with_both_names, moved)
 
-    next = run_command("feeders.csv bands.csv --revise new.txt --out new.txt", input: "y\n")
-    expect_revision("new.txt", next, moved_back, table_with_new_names)
-  })
+      next = run_command("feeders.csv bands.csv --revise new.txt --out new.txt", input: "y\n")
+      expect_revision("new.txt", next, moved_back, table_with_new_names)
+    },
+  )
 }
 
-const renumbered_feeders =
-  "feeder,load_mw,essential,former_name\nF1,10,no,\nF2,10,yes,F1\nTown,80,no,\n"
-
-const table_with_old_numbers = "F1    B1  1  10\nF2    -   -  10\nTown  -   -  80\n"
-
 test "a renumbering is refused, until the rows have today's names" with scenarios {
-  in_town([Visit {}], () => {
-    write_file("feeders.csv", renumbered_feeders)
-    write_file("old.txt", table_with_old_numbers)
+  feeders = "feeder,load_mw,essential,former_name\nF1,10,no,\nF2,10,yes,F1\nTown,80,no,\n"
+  in_service = "F1    B1  1  10\nF2    -   -  10\nTown  -   -  80\n"
+  with_engineer(Files { feeders, bands: one_band, in_service }, [Visit {}], () => {
     expect run_command(revise, input: "y\n")
       == refusal("old.txt: the row for F1 could be feeder F1 or feeder F2; {advice} F2")
 
     // The engineer does as the message says, and learns that the hospital is in a block.
-    write_file("old.txt", table_with_old_numbers.replace("F2", "Old").replace("F1", "F2"))
-    write_file("feeders.csv", renumbered_feeders.replace("yes,F1", "yes,"))
+    write_file("old.txt", in_service.replace("F2", "Old").replace("F1", "F2"))
+    write_file("feeders.csv", feeders.replace("yes,F1", "yes,"))
     expect run_command(revise).exit_code == 1
     expect shown(0).contains("\nF2    B1  1  10\n#> ^ F2 is essential")
   })
 }
 
 test "a longer renumbering is refused too, even when resuming" with scenarios {
-  a_year_later([], () => {
-    write_file(
-      "feeders.csv",
-      "feeder,load_mw,essential,former_name\nF1,10,no,\nF2,10,no,f1\nF3,10,no,f2\nTown,70,no,\n",
-    )
-    write_file("old.txt", "F1 B1 1 10\nF2 B2 2 10\nF3 - - 10\nTown - - 70\n")
+  feeders =
+    "feeder,load_mw,essential,former_name\nF1,10,no,\nF2,10,no,f1\nF3,10,no,f2\nTown,70,no,\n"
+  in_service = "F1 B1 1 10\nF2 B2 2 10\nF3 - - 10\nTown - - 70\n"
+  with_engineer(Files { feeders, bands: two_bands, in_service }, [], () => {
     write_file("edits.txt", "F1 - - 10\nF2 B1 1 10\nF3 B2 2 10\nTown - - 70\n")
     expect run_command("{revise} --from edits.txt", input: "y\n")
       == refusal("old.txt: the row for F1 could be feeder F1 or feeder F2; {advice} F2")
@@ -1281,35 +1285,26 @@ test "a longer renumbering is refused too, even when resuming" with scenarios {
 const line_break = "quotes enclose a line break and a comma, as when ditto marks hide a row"
 
 test "ditto marks that would hide a feeder or a band are refused" with scenarios {
-  in_town([], () => {
-    (file, text) = each(
-      (
-        "feeders.csv",
-        "feeder,load_mw,essential,note\nQuay,5,no,rural\nMill,10,no,\"\nWorks,50,no,\"\nTown,35,yes,\n",
-      ),
-      (
-        "bands.csv",
-        "stage,min_percent,max_percent,note\r\n1,8,12,winter\r\n2,8,12,\"\r\n3,8,12,\"\r\n",
-      ),
-    )
-
-    write_file(file, text)
-    expect run_command(inputs, input: "y\n") == refusal("{file}: line 3: {line_break}")
+  feeders =
+    "feeder,load_mw,essential,note\nQuay,5,no,rural\nMill,10,no,\"\nWorks,50,no,\"\nTown,35,yes,\n"
+  bands = "stage,min_percent,max_percent,note\r\n1,8,12,winter\r\n2,8,12,\"\r\n3,8,12,\"\r\n"
+  (files, named) =
+    each((Files { ..town, feeders }, "feeders.csv"), (Files { ..town, bands }, "bands.csv"))
+  with_engineer(files, [], () => {
+    expect run_command(inputs, input: "y\n") == refusal("{named}: line 3: {line_break}")
   })
 }
 
 test "so are ditto marks on both sides of a feeder" with scenarios {
-  in_town([], () => {
-    write_file(
-      "feeders.csv",
-      """
-        a,b,feeder,load_mw,essential,c,d,e
-        x,x,Mill,10,no,",","
-        ",",Works,50,no,x,x,"
-        x,x,Town,40,yes,x,x,x
+  feeders = """
+    a,b,feeder,load_mw,essential,c,d,e
+    x,x,Mill,10,no,",","
+    ",",Works,50,no,x,x,"
+    x,x,Town,40,yes,x,x,x
 
-        """,
-    )
+    """
+
+  with_engineer(Files { feeders, bands: one_band }, [], () => {
     expect run_command("feeders.csv bands.csv --out new.txt", input: "y\n")
       == refusal("feeders.csv: line 2: {line_break}")
   })
@@ -1325,15 +1320,10 @@ const feeders_with_notes = """
 
   """
 
-fn by_the_docks(visits: [Visit], scene: fn()) {
-  a_year_later(visits, () => {
-    write_file("feeders.csv", feeders_with_notes)
-    scene()
-  })
-}
+const docks = Files { feeders: feeders_with_notes, bands: two_bands }
 
 test "a note can have a comma or a line break" with scenarios {
-  by_the_docks([Visit {}], () => {
+  with_engineer(docks, [Visit {}], () => {
     run = run_command("feeders.csv bands.csv --out new.txt", input: "y\n")
     expect run.exit_code == 0 and run.stdout.starts_with("System load is 100.000 MW.\n")
     written = samples.rows_of(read_file("new.txt") else panic("the run wrote its table"))
@@ -1344,8 +1334,8 @@ test "a note can have a comma or a line break" with scenarios {
 const mended_blocks = "Quay  B1  1  10\nMill  B2  2  10\nDock  B1  1   1\nTown  -   -  79\n"
 
 test "a block under a second spelling is carried forward, and is at fault" with scenarios {
-  by_the_docks([Visit { saves: mended_blocks }], () => {
-    write_file("old.txt", "Quay  B1  1  10\nMill  b1  2  10\nDock  b1  1   1\nTown  -   -  79\n")
+  in_service = "Quay  B1  1  10\nMill  b1  2  10\nDock  b1  1   1\nTown  -   -  79\n"
+  with_engineer(Files { ..docks, in_service }, [Visit { saves: mended_blocks }], () => {
     run = run_command(revise, input: "y\n")
     expect shown(0).ends_with("""
       #>
@@ -1372,7 +1362,7 @@ test "a block under a second spelling is carried forward, and is at fault" with 
 test "a slip of case or an invisible character doesn't put a block in two stages" with scenarios {
   slip = each("b1", "B1\u{200b}")
   visits = [Visit { saves: mended_blocks.replace("B2", slip) }, Visit { saves: mended_blocks }]
-  by_the_docks(visits, () => {
+  with_engineer(docks, visits, () => {
     expect run_command(inputs, input: "y\n").exit_code == 0
     expect read_file("table.txt")?.ends_with("#>\n{mended_blocks}") == true
     expect shown(1).contains("\nMill  {slip}  2  10\n#> ^ block {slip} resembles B1 above")
@@ -1381,7 +1371,7 @@ test "a slip of case or an invisible character doesn't put a block in two stages
 
 test "a revision in place that's resumed as offered keeps its list of changes" with scenarios {
   spares_dock = mended_blocks.replace("Dock  B1  1", "Dock  -   -")
-  by_the_docks([Visit { saves: spares_dock }, Visit {}], () => {
+  with_engineer(docks, [Visit { saves: spares_dock }, Visit {}], () => {
     write_file("new.txt", mended_blocks)
     arguments = "feeders.csv bands.csv --revise new.txt --out new.txt"
     first = run_command(arguments, input: "n\n")
@@ -1403,42 +1393,44 @@ test "however a run stops, its one offer says to keep --revise just if it had th
     exit_code: if stopping is :editor_fails { 1 } else { 0 },
   }
 
-  by_the_docks([Visit { saves: "Quay - - 10\n" }, last_visit], () => {
-    write_file("old.txt", mended_blocks)
-    (options, offer) = each(
-      ("", "run again with"),
-      (" --from old.txt", "run again with"),
-      (" --revise old.txt", "keep --revise and add"),
-      (" --revise old.txt --from old.txt", "keep --revise and add"),
-    )
+  with_engineer(
+    Files { ..docks, in_service: mended_blocks },
+    [Visit { saves: "Quay - - 10\n" }, last_visit],
+    () => {
+      (options, offer) = each(
+        ("", "run again with"),
+        (" --from old.txt", "run again with"),
+        (" --revise old.txt", "keep --revise and add"),
+        (" --revise old.txt --from old.txt", "keep --revise and add"),
+      )
 
-    process = start_command("{inputs}{options}")
-    wait_for_lingering_editor()
-    match stopping {
-      :says_no => process.type_text("n\n")
-      :gives_up | :editor_fails => {}
-      :is_terminated => process.signal(:term)
-      :input_changes => {
-        write_file("bands.csv", town_bands)
-        process.type_text("y\n")
+      process = start_command("{inputs}{options}")
+      wait_for_lingering_editor()
+      match stopping {
+        :says_no => process.type_text("n\n")
+        :gives_up | :editor_fails => {}
+        :is_terminated => process.signal(:term)
+        :input_changes => {
+          write_file("bands.csv", one_band)
+          process.type_text("y\n")
+        }
+        :disk_fills => {
+          expect becomes_true(5s, () => process.stderr().contains(write_question))
+          main_host().edit_disk(disk => { disk.free_bytes = 0 })
+          process.type_text("y\n")
+        }
       }
-      :disk_fills => {
-        expect becomes_true(5s, () => process.stderr().contains(write_question))
-        main_host().edit_disk(disk => { disk.free_bytes = 0 })
-        process.type_text("y\n")
-      }
-    }
 
-    expect process.wait_for_exit(10s) is some(code) and code != 0
-    stderr = process.stderr()
-    expect stderr.count("--from") == 1
-    expect stderr.contains("block-review: to resume your edits, {offer} --from ")
-  })
+      expect process.wait_for_exit(10s) is some(code) and code != 0
+      stderr = process.stderr()
+      expect stderr.count("--from") == 1
+      expect stderr.contains("block-review: to resume your edits, {offer} --from ")
+    },
+  )
 }
 
 test "an output in a folder that doesn't exist is refused before the editor opens" with scenarios {
-  in_town([], () => {
-    write_file("feeders.csv", "feeder,load_mw,essential\nQuay,10,no\nTown,90,yes\n")
+  with_engineer(quay, [], () => {
     expect run_command("feeders.csv bands.csv --out next_year/new.txt", input: "y\n")
       == refusal("--out is in a folder that doesn't exist")
   })
