@@ -343,9 +343,16 @@ test "a table that was written can be revised in place" with scenarios {
   })
 }
 
-// Returns the path that a run offered for --from.
-fn backup_named_in(stderr: Str) -> Text {
-  (_, some(rest)) = stderr.cut_text("run again with --from ") else panic("no backup was offered")
+// How a run that stops says to resume it.
+table Offer   | words: Str {
+  run_again   | "run again with"
+  keep_revise | "keep --revise and add"
+}
+
+// Returns the path that a run offered for --from, in those words.
+fn offered_file(output: Str, offer: Offer = :run_again) -> Text {
+  (_, some(rest)) = output.cut_text("block-review: to resume your edits, {offer.words} --from ")
+    else panic("there was no such offer")
   rest.trim()
 }
 
@@ -355,7 +362,7 @@ test "edits can be resumed, however the editing ended" with scenarios {
     sample,
     [Visit { saves: drops_hospital }, ending, Visit { saves: good_table }],
     () => {
-      kept = backup_named_in(run_command(inputs).stderr)
+      kept = offered_file(run_command(inputs).stderr)
       expect run_command("{inputs} --from {kept}", input: "y\n") == accepted
       expect shown(2) == shown(1)
     },
@@ -367,7 +374,7 @@ test "comments that are saved while giving up are kept, below the earlier table"
   with_engineer(sample, [Visit { saves: drops_hospital }, Visit { saves: saved }], () => {
     run = run_command(inputs)
     expect run.exit_code == 1 and run.stderr.starts_with("block-review: nothing was written\n")
-    expect read_file(backup_named_in(run.stderr)) == "{drops_hospital}\n{comment}\n"
+    expect read_file(offered_file(run.stderr)) == "{drops_hospital}\n{comment}\n"
   })
 }
 
@@ -412,7 +419,7 @@ test "edits are kept if the engineer says no, or the table can't be written" wit
     main_host().edit_disk(disk => { disk.free_bytes = 0 })
     process.type_text(answer)
     expect process.wait_for_exit(5s) == exit_code
-    expect read_file(backup_named_in(process.stderr())) == "{good_table}\n"
+    expect read_file(offered_file(process.stderr())) == "{good_table}\n"
   })
 }
 
@@ -420,7 +427,7 @@ test "what a failing editor saved isn't accepted, or lost" with scenarios {
   with_engineer(sample, [Visit { saves: good_table, exit_code: 1 }], () => {
     run = run_command(inputs, input: "y\n")
     expect run.exit_code == 3 and read_file("table.txt") is none
-    expect read_file(backup_named_in(run.stderr)) == good_table
+    expect read_file(offered_file(run.stderr)) == good_table
   })
 }
 
@@ -428,7 +435,7 @@ test "resuming after a failed editor starts from what it saved, and not from the
     with scenarios {
   visits = [Visit { saves: drops_hospital }, Visit { saves: good_table, exit_code: 1 }, Visit {}]
   with_engineer(sample, visits, () => {
-    kept = backup_named_in(run_command(inputs).stderr)
+    kept = offered_file(run_command(inputs).stderr)
     expect run_command("{inputs} --from {kept}", input: "y\n") == accepted
   })
 }
@@ -483,7 +490,7 @@ test "Ctrl-C at a plain question says where the edits are" with scenarios {
     expect becomes_true(5s, () => process.stderr().contains(write_question))
     process.signal(:int)
     expect process.wait_for_exit(10s) == 130
-    expect read_file(backup_named_in(process.stderr())) == "{good_table}\n"
+    expect read_file(offered_file(process.stderr())) == "{good_table}\n"
   })
 }
 
@@ -497,36 +504,73 @@ test "any request to stop, at any question, ends the run and names the edits" wi
     signal: unix.SignalKind = each(:hup, :int, :quit, :term)
     process.signal(signal)
     expect process.wait_for_exit(10s) == signal.exit_code()
-    expect read_file(backup_named_in(process.terminal_output())) == "{saved}\n"
+    expect read_file(offered_file(process.terminal_output())) == "{saved}\n"
     expect read_file("table.txt") is none
   })
 }
 
-type Ending = says_no | editor_fails | terminal_is_lost | is_terminated
+type Ending =
+  | says_no
+  | gives_up
+  | editor_fails
+  | terminal_is_lost
+  | is_terminated
+  | input_changes
+  | disk_fills
 
-test "however a run ends, it offers the last save, and names any earlier copy" with scenarios {
-  ending = each(Ending.all)
-  var visits = List<Visit>()
-  if each(false, true) { visits.push(Visit { saves: drops_hospital }) }
-  visits.push(Visit {
-    saves: good_table,
+fn last_visit(ending: Ending) -> Visit {
+  Visit {
+    saves: if ending is :gives_up { "" } else { good_table },
     lingers: true,
     exit_code: if ending is :editor_fails { 1 } else { 0 },
-  })
+  }
+}
 
-  with_engineer(sample, visits, () => {
-    process = start_command(inputs)
-    wait_for_lingering_editor()
-    match ending {
-      :says_no => process.type_text("n\n")
-      :editor_fails => {}
-      :terminal_is_lost => process.signal(:hup)
-      :is_terminated => process.signal(:term)
+// Does what's left to do once the editor of `last_visit` has saved.
+fn bring_about(ending: Ending, process: HostProcess) {
+  wait_for_lingering_editor()
+  match ending {
+    :says_no => process.type_text("n\n")
+    :gives_up | :editor_fails => {}
+    :terminal_is_lost => process.signal(:hup)
+    :is_terminated => process.signal(:term)
+    :input_changes => {
+      write_file("bands.csv", one_band)
+      process.type_text("y\n")
     }
+    :disk_fills => {
+      expect becomes_true(5s, () => process.stderr().contains(write_question))
+      main_host().edit_disk(disk => { disk.free_bytes = 0 })
+      process.type_text("y\n")
+    }
+  }
+}
 
-    expect process.wait_for_exit(10s) is not none
-    expect read_file(backup_named_in(process.stderr()))?.trim_end() == good_table
-    expect backups().all(path => process.stderr().contains(path.cut_last('/').1 else path))
+test "however a run ends, its one offer has the last save, and keeps any --revise" with scenarios {
+  ending = each(Ending.all)
+  (options, offer) = each(
+    ("", Offer.run_again),
+    (" --from old.txt", Offer.run_again),
+    (" --revise old.txt", Offer.keep_revise),
+    (" --revise old.txt --from old.txt", Offer.keep_revise),
+  )
+
+  // Giving up saves no rows, so there's only an offer if an earlier visit did.
+  var visits = List<Visit>()
+  if ending is :gives_up or each(false, true) { visits.push(Visit { saves: drops_hospital }) }
+  visits.push(last_visit(ending))
+  last_save = if ending is :gives_up { drops_hospital } else { Text(good_table) }
+
+  with_engineer(Files { ..sample, in_service: good_table.replace("B2", "B9") }, visits, () => {
+    process = start_command("{inputs}{options}")
+    bring_about(ending, process)
+    expect process.wait_for_exit(10s) is some(code) and code != 0
+    stderr = process.stderr()
+    expect stderr.count("--from") == 1
+    expect read_file(offered_file(stderr, offer))?.trim_end() == last_save
+
+    // Any earlier copy is named too.
+    expect backups().all(path => stderr.contains(path.cut_last('/').1 else path))
   })
 }
 
@@ -579,19 +623,21 @@ fn say_yes(process: HostProcess) -> CommandResult {
   CommandResult { exit_code, stdout: process.stdout(), stderr: process.stderr() }
 }
 
-fn expect_stop_for(file: Str, run: CommandResult) {
+// The run says that just these files have changed, each once, and offers the table `kept`.
+fn expect_stop_for(changed: [Str], run: CommandResult, kept: Str, offer: Offer = :run_again) {
   expect run.exit_code == 3
-  expect run.stderr.contains("block-review: {file} changed during the review")
-  expect read_file(backup_named_in(run.stderr)) == drops_clinic
+  expect run.stderr.lines().filter(line => line.contains("changed during the review")).join("\n")
+    == changed.map(file => "block-review: {file} changed during the review").join("\n")
+  expect read_file(offered_file(run.stderr, offer)) == kept
 }
 
 test "a feeder that's marked essential during the review isn't written in a block" with scenarios {
   with_engineer(town, [saves_and_lingers, Visit {}], () => {
     run = say_yes_after(each(Pause.all), inputs, () => write_file("feeders.csv", essential_clinic))
-    expect_stop_for("feeders.csv", run)
+    expect_stop_for(["feeders.csv"], run, drops_clinic)
     expect read_file("table.txt") is none
 
-    expect run_command("{inputs} --from {backup_named_in(run.stderr)}").exit_code == 1
+    expect run_command("{inputs} --from {offered_file(run.stderr)}").exit_code == 1
     expect shown(1).ends_with(
       drops_clinic.replace(
         "Town",
@@ -605,7 +651,7 @@ test "a band that changes during the review stops it, even if the table meets it
   with_engineer(town, [saves_and_lingers], () => {
     narrower = one_band.replace("1,8,12", "1,9,12")
     run = say_yes_after(each(Pause.all), inputs, () => write_file("bands.csv", narrower))
-    expect_stop_for("bands.csv", run)
+    expect_stop_for(["bands.csv"], run, drops_clinic)
     expect read_file("table.txt") is none
   })
 }
@@ -619,27 +665,27 @@ test "the feeders' order and an ignored column can change during the review" wit
 }
 
 // Ways to change an input, whether or not the table would still pass.
-table Revision | file: Str     | from: Str           | to: Str {
-  new_feeder   | "feeders.csv" | "Town,"             | "Quay,0,no\nTown,"
-  lost_feeder  | "feeders.csv" | "Mill Road,10,no\n" | ""
-  new_name     | "feeders.csv" | "Town"              | "TOWN"
-  new_load     | "feeders.csv" | "80"                | "80.001"
-  new_mark     | "feeders.csv" | "80,no"             | "80,yes"
-  bad_mark     | "feeders.csv" | "80,no"             | "80,"
-  new_band     | "bands.csv"   | "12\n"              | "12\n2,0,5\n"
-  new_top      | "bands.csv"   | "12"                | "12.01"
-  bad_band     | "bands.csv"   | "1,8"               | "2,8"
+table InputChange | file: Str     | from: Str           | to: Str {
+  new_feeder      | "feeders.csv" | "Town,"             | "Quay,0,no\nTown,"
+  lost_feeder     | "feeders.csv" | "Mill Road,10,no\n" | ""
+  new_name        | "feeders.csv" | "Town"              | "TOWN"
+  new_load        | "feeders.csv" | "80"                | "80.001"
+  new_mark        | "feeders.csv" | "80,no"             | "80,yes"
+  bad_mark        | "feeders.csv" | "80,no"             | "80,"
+  new_band        | "bands.csv"   | "12\n"              | "12\n2,0,5\n"
+  new_top         | "bands.csv"   | "12"                | "12.01"
+  bad_band        | "bands.csv"   | "1,8"               | "2,8"
 }
 
 test "any change to what an input gives stops the review" with scenarios {
   with_engineer(town, [saves_and_lingers], () => {
-    revision = each(Revision.all)
-    was = read_file(revision.file) else panic("the town has both files")
+    change = each(InputChange.all)
+    was = read_file(change.file) else panic("the town has both files")
     run = say_yes_after(each(Pause.all), inputs, () => {
-      write_file(revision.file, was.replace(revision.from, revision.to))
+      write_file(change.file, was.replace(change.from, change.to))
     })
 
-    expect_stop_for(revision.file, run)
+    expect_stop_for([change.file], run, drops_clinic)
     expect read_file("table.txt") is none
   })
 }
@@ -659,7 +705,7 @@ test "an input that can no longer be read stops the review" with scenarios {
       }
     })
 
-    expect_stop_for(file, run)
+    expect_stop_for([file], run, drops_clinic)
     expect read_file("table.txt") is none
   })
 }
@@ -679,31 +725,31 @@ test "a request to stop just after the yes isn't taken for a changed file" with 
     )
 
     expect process.stderr().contains("block-review: the run was interrupted\n")
-    expect read_file(backup_named_in(process.stderr())) == drops_clinic
+    expect read_file(offered_file(process.stderr())) == drops_clinic
   })
 }
 
-const revising = "{inputs} --from table.txt"
+const resume_in_place = "{inputs} --from table.txt"
 const old_table = "Mill Road B1 1 10\nClinic - - 10\nTown - - 80\n"
 const other_table = old_table.replace("B1", "B2")
 
 test "a table that's put at --out during the review isn't replaced" with scenarios {
   with_engineer(town, [saves_and_lingers], () => {
-    is_revision = each(true, false)
-    if is_revision { write_file("table.txt", old_table) }
-    run = say_yes_after(each(Pause.all), if is_revision { revising } else { inputs }, () => {
+    is_resumed = each(true, false)
+    if is_resumed { write_file("table.txt", old_table) }
+    run = say_yes_after(each(Pause.all), if is_resumed { resume_in_place } else { inputs }, () => {
       write_file("table.txt", other_table)
     })
 
     expect read_file("table.txt") == other_table
-    expect_stop_for("table.txt", run)
+    expect_stop_for(["table.txt"], run, drops_clinic)
   })
 }
 
 test "if --out has only been removed, the table is written" with scenarios {
   with_engineer(town, [saves_and_lingers], () => {
     write_file("table.txt", old_table)
-    run = say_yes_after(each(Pause.all), revising, () => scenarios.remove_file("table.txt"))
+    run = say_yes_after(each(Pause.all), resume_in_place, () => scenarios.remove_file("table.txt"))
     expect run.exit_code == 0 and read_file("table.txt")?.ends_with("#>\n{drops_clinic}") == true
   })
 }
@@ -732,7 +778,7 @@ test "whatever happens to --out, a yes only replaces what was there at the start
       expect run.exit_code == 0 and read_file("table.txt")?.ends_with("#>\n{drops_clinic}") == true
     } else {
       expect read_file("table.txt") == at_yes
-      expect_stop_for("table.txt", run)
+      expect_stop_for(["table.txt"], run, drops_clinic)
     }
   })
 }
@@ -757,8 +803,7 @@ test "of two engineers who say yes at once, one writes, and the other keeps thei
       if run.exit_code == 0 {
         expect read_file("table.txt")?.ends_with("#>\n{saved}") == true
       } else {
-        expect run.stderr.contains("table.txt changed during the review")
-        expect read_file(backup_named_in(run.stderr)) == saved
+        expect_stop_for(["table.txt"], run, saved)
       }
     }
   })
@@ -767,8 +812,8 @@ test "of two engineers who say yes at once, one writes, and the other keeps thei
 test "a table that wasn't edited is offered too, once another has taken its place" with scenarios {
   with_engineer(town, [Visit { lingers: true }], () => {
     write_file("table.txt", drops_clinic)
-    run = say_yes_after(:in_editor, revising, () => write_file("table.txt", other_table))
-    expect_stop_for("table.txt", run)
+    run = say_yes_after(:in_editor, resume_in_place, () => write_file("table.txt", other_table))
+    expect_stop_for(["table.txt"], run, drops_clinic)
   })
 }
 
@@ -779,7 +824,7 @@ test "every file that has changed is named" with scenarios {
       for file in files { write_file(file, "") }
     })
 
-    for file in files { expect_stop_for(file, run) }
+    expect_stop_for(files, run, drops_clinic)
   })
 }
 
@@ -816,7 +861,7 @@ test "if keys that were typed early can't be thrown away, the answer is no" with
     Terminal.set_input_mode.answer_next(:failed(:denied))
     process.type_text("y\r")
     expect process.wait_for_exit(10s) == 1 and read_file("table.txt") is none
-    expect read_file(backup_named_in(process.terminal_output())) == drops_clinic
+    expect read_file(offered_file(process.terminal_output())) == drops_clinic
   })
 }
 
@@ -918,22 +963,20 @@ fn after_summary(text: Str) -> Text {
 }
 
 // The file has the run's whole summary, which ends with this list, and then this table.
-fn expect_revision(file: Str, run: CommandResult, list: Str, table: Str) {
+fn expect_revision_written(file: Str, run: CommandResult, list: Str, table: Str) {
   expect run.exit_code == 0 and after_summary(run.stdout) == list
   summary = run.stdout.lines().map(line => "#> {line}\n").join("")
   expect read_file(file) == "#> Block table for review\n#>\n{summary}#>\n{table}"
 }
 
-// Returns the path that a run with --revise offered for --from.
-fn revision_named_in(stderr: Str) -> Text {
-  (_, some(rest)) = stderr.cut_text("to resume your edits, keep --revise and add --from ")
-    else panic("no revision was offered")
-  rest.trim()
-}
-
 test "the table in service is carried forward, and can be accepted as it is" with scenarios {
   with_engineer(a_year_later, [Visit {}], () => {
-    expect_revision("new.txt", run_command(revise, input: "y\n"), two_changes, carried_table)
+    expect_revision_written(
+      "new.txt",
+      run_command(revise, input: "y\n"),
+      two_changes,
+      carried_table,
+    )
     expect shown(0).starts_with("#> This table passes every check.\n")
     expect read_file("old.txt") == last_years_table
   })
@@ -968,8 +1011,8 @@ test "a revision is resumed with its changes counted from the table in service" 
     expect first.exit_code == 1 and after_summary(first.stdout) == four_changes
     expect read_file("new.txt") is none
 
-    second = run_command("{revise} --from {revision_named_in(first.stderr)}", input: "y\n")
-    expect_revision("new.txt", second, four_changes, mended)
+    second = run_command("{revise} --from {offered_file(first.stderr, :keep_revise)}", input: "y\n")
+    expect_revision_written("new.txt", second, four_changes, mended)
   })
 }
 
@@ -977,7 +1020,7 @@ test "a revision that's revised again in place has no changes, and the same line
   with_engineer(a_year_later, [Visit {}, Visit {}], () => {
     expect run_command(revise, input: "y\n").exit_code == 0
     again = run_command("feeders.csv bands.csv --revise new.txt --out new.txt", input: "y\n")
-    expect_revision("new.txt", again, no_changes, carried_table)
+    expect_revision_written("new.txt", again, no_changes, carried_table)
   })
 }
 
@@ -985,7 +1028,7 @@ test "a control character is replaced alike in the list that's shown and the one
     with scenarios {
   in_service = last_years_table.replace("Old Quay", "Old\u{1b}[2KQuay")
   with_engineer(Files { ..a_year_later, in_service }, [Visit {}], () => {
-    expect_revision(
+    expect_revision_written(
       "new.txt",
       run_command(revise, input: "y\n"),
       two_changes.replace("Old Quay", "Old\u{fffd}[2KQuay"),
@@ -1006,14 +1049,6 @@ test "the list of changes is on the terminal that asks, wherever the output goes
 
 const revise_in_place = "feeders.csv bands.csv --revise old.txt --out old.txt"
 
-// The run names the file once, and nothing else, writes nothing and offers the table.
-fn expect_revision_stopped(file: Str, run: CommandResult) {
-  expect run.exit_code == 3 and run.stderr.count("changed during the review") == 1
-  expect run.stderr.contains("block-review: {file} changed during the review")
-  expect read_file(revision_named_in(run.stderr)) == carried_table
-  expect read_file("new.txt") is none
-}
-
 // Ways to change what the table in service gives, or to have it refused.
 table Resetting     | from: Str       | to: Str {
   new_block         | "B2"            | "B3"
@@ -1033,7 +1068,8 @@ test "any change to what the table in service gives stops the review" with scena
     changed = last_years_table.replace(resetting.from, resetting.to)
     arguments = each(revise, revise_in_place)
     run = say_yes_after(each(Pause.all), arguments, () => write_file("old.txt", changed))
-    expect_revision_stopped("old.txt", run)
+    expect_stop_for(["old.txt"], run, carried_table, :keep_revise)
+    expect read_file("new.txt") is none
     expect read_file("old.txt") == changed
   })
 }
@@ -1042,7 +1078,8 @@ test "a table in service that's removed stops the review, even if it's --out" wi
   with_engineer(a_year_later, [Visit { lingers: true }], () => {
     arguments = each(revise, revise_in_place)
     run = say_yes_after(each(Pause.all), arguments, () => scenarios.remove_file("old.txt"))
-    expect_revision_stopped("old.txt", run)
+    expect_stop_for(["old.txt"], run, carried_table, :keep_revise)
+    expect read_file("new.txt") is none
     expect read_file("old.txt") is none
   })
 }
@@ -1058,9 +1095,10 @@ test "its comments, loads and order can change, unless it's also --out" with sce
     run = say_yes_after(each(Pause.all), arguments, () => write_file("old.txt", changed))
     expect read_file("old.txt") == changed
     if arguments == revise {
-      expect_revision("new.txt", run, two_changes, carried_table)
+      expect_revision_written("new.txt", run, two_changes, carried_table)
     } else {
-      expect_revision_stopped("old.txt", run)
+      expect_stop_for(["old.txt"], run, carried_table, :keep_revise)
+      expect read_file("new.txt") is none
     }
   })
 }
@@ -1073,12 +1111,7 @@ test "it's named once if it's --out under another name, and beside --out if it i
       for file in ["old.txt", "new.txt"] { write_file(file, other_table) }
     })
 
-    expect run.exit_code == 3
-    expect run.stderr.lines()
-        .filter_map(line => line.strip_suffix(" changed during the review"))
-        .map(line => line.trim_prefix("block-review: "))
-        .join(" ")
-      == named
+    expect_stop_for(named.words().list(), run, carried_table, :keep_revise)
   })
 }
 
@@ -1087,8 +1120,9 @@ test "a revision stops if another has replaced the table in service first" with 
     slow = start_command(each(revise, revise_in_place))
     expect becomes_true(5s, () => slow.stderr().contains("for review?"))
     quick = run_command(revise_in_place, input: "y\n")
-    expect_revision_stopped("old.txt", say_yes(slow))
-    expect_revision("old.txt", quick, two_changes, carried_table)
+    expect_stop_for(["old.txt"], say_yes(slow), carried_table, :keep_revise)
+    expect read_file("new.txt") is none
+    expect_revision_written("old.txt", quick, two_changes, carried_table)
   })
 }
 
@@ -1152,7 +1186,11 @@ test "a former name that's added during the review stops it, and an empty column
       .replace(",no", ",no,")
       .replace("Clinic,10,no,", "Clinic,10,no,{cell}")
     run = say_yes_after(each(Pause.all), inputs, () => write_file("feeders.csv", resaved))
-    if cell == "" { expect run.exit_code == 0 } else { expect_stop_for("feeders.csv", run) }
+    if cell == "" {
+      expect run.exit_code == 0
+    } else {
+      expect_stop_for(["feeders.csv"], run, drops_clinic)
+    }
   })
 }
 
@@ -1203,9 +1241,8 @@ test "a former name that's emptied during the review stops it" with scenarios {
       write_file("feeders.csv", renamed_feeders.replace("Harbour", ""))
     })
 
-    expect run.exit_code == 3 and read_file("new.txt") is none
-    expect run.stderr.contains("block-review: feeders.csv changed during the review")
-    expect read_file(revision_named_in(run.stderr)) == table_with_new_names
+    expect_stop_for(["feeders.csv"], run, table_with_new_names, :keep_revise)
+    expect read_file("new.txt") is none
   })
 }
 
@@ -1218,7 +1255,12 @@ test "the table that's edited has to use today's names" with scenarios {
 
 test "renamed feeders keep their blocks, and give the crews no work" with scenarios {
   with_engineer(renamed, [Visit {}], () => {
-    expect_revision("new.txt", run_command(revise, input: "y\n"), no_changes, table_with_new_names)
+    expect_revision_written(
+      "new.txt",
+      run_command(revise, input: "y\n"),
+      no_changes,
+      table_with_new_names,
+    )
     expect shown(0).starts_with("#> This table passes every check.\n")
   })
 }
@@ -1247,11 +1289,12 @@ test "a renamed feeder that's moved has both names, until that table is in servi
       first = run_command(revise, input: "n\n")
       expect first.exit_code == 1 and after_summary(first.stdout) == with_both_names
 
-      resumed = run_command("{revise} --from {revision_named_in(first.stderr)}", input: "y\n")
-      expect_revision("new.txt", resumed, with_both_names, moved)
+      resumed =
+        run_command("{revise} --from {offered_file(first.stderr, :keep_revise)}", input: "y\n")
+      expect_revision_written("new.txt", resumed, with_both_names, moved)
 
       next = run_command("feeders.csv bands.csv --revise new.txt --out new.txt", input: "y\n")
-      expect_revision("new.txt", next, moved_back, table_with_new_names)
+      expect_revision_written("new.txt", next, moved_back, table_with_new_names)
     },
   )
 }
@@ -1355,7 +1398,7 @@ test "a block under a second spelling is carried forward, and is at fault" with 
       Mill: b1 stage 2 -> B2 stage 2
 
       """
-    expect_revision("new.txt", run, list, mended_blocks)
+    expect_revision_written("new.txt", run, list, mended_blocks)
   })
 }
 
@@ -1377,56 +1420,11 @@ test "a revision in place that's resumed as offered keeps its list of changes" w
     first = run_command(arguments, input: "n\n")
     expect first.exit_code == 1
 
-    resumed = run_command("{arguments} --from {revision_named_in(first.stderr)}", input: "y\n")
+    resumed =
+      run_command("{arguments} --from {offered_file(first.stderr, :keep_revise)}", input: "y\n")
     list = "Changes from the table in service: 1\nDock: B1 stage 1 -> not dropped\n"
-    expect_revision("new.txt", resumed, list, spares_dock)
+    expect_revision_written("new.txt", resumed, list, spares_dock)
   })
-}
-
-type Stopping = says_no | gives_up | editor_fails | is_terminated | input_changes | disk_fills
-
-test "however a run stops, its one offer says to keep --revise just if it had that" with scenarios {
-  stopping = each(Stopping.all)
-  last_visit = Visit {
-    saves: if stopping is :gives_up { "" } else { mended_blocks },
-    lingers: true,
-    exit_code: if stopping is :editor_fails { 1 } else { 0 },
-  }
-
-  with_engineer(
-    Files { ..docks, in_service: mended_blocks },
-    [Visit { saves: "Quay - - 10\n" }, last_visit],
-    () => {
-      (options, offer) = each(
-        ("", "run again with"),
-        (" --from old.txt", "run again with"),
-        (" --revise old.txt", "keep --revise and add"),
-        (" --revise old.txt --from old.txt", "keep --revise and add"),
-      )
-
-      process = start_command("{inputs}{options}")
-      wait_for_lingering_editor()
-      match stopping {
-        :says_no => process.type_text("n\n")
-        :gives_up | :editor_fails => {}
-        :is_terminated => process.signal(:term)
-        :input_changes => {
-          write_file("bands.csv", one_band)
-          process.type_text("y\n")
-        }
-        :disk_fills => {
-          expect becomes_true(5s, () => process.stderr().contains(write_question))
-          main_host().edit_disk(disk => { disk.free_bytes = 0 })
-          process.type_text("y\n")
-        }
-      }
-
-      expect process.wait_for_exit(10s) is some(code) and code != 0
-      stderr = process.stderr()
-      expect stderr.count("--from") == 1
-      expect stderr.contains("block-review: to resume your edits, {offer} --from ")
-    },
-  )
 }
 
 test "an output in a folder that doesn't exist is refused before the editor opens" with scenarios {
