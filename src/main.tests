@@ -1,33 +1,29 @@
 // These tests run the real main on a simulated machine, with a scripted engineer at the editor.
+import sim
+import tasks
+import unix
 import server/scenarios {
   CommandResult, HostProcess, becomes_true, main_host, read_file, run_command, start_command,
   write_file,
 }
-import sim
-import tasks
-import unix
 import ./samples { good_table }
+import ./scenes/setups {
+  Files, a_year_later, carried_table, docks, drops_clinic, drops_hospital, good_summary,
+  last_years_table, mended_blocks, old_table, one_band, other_table, quay, renamed, renamed_feeders,
+  sample, table_with_new_names, this_years_feeders, town, two_bands, two_changes,
+}
 
 const inputs = "feeders.csv bands.csv --out table.txt"
-
-const good_summary = """
-  System load is 100.000 MW.
-  stage  feeders  shed MW   share        target      target MW
-      1        1   20.000  20.00%  20.00-24.00%  20.000-24.000
-      2        1   10.000  10.00%   6.00-14.00%   6.000-14.000
-    all        2   30.000  30.00%
-
-  """
-
+const revise = "feeders.csv bands.csv --revise old.txt --out new.txt"
 const write_question = "Write this table to table.txt for review? [y/N]\n"
 const wrote = "block-review: wrote table.txt\n"
 const accepted = CommandResult { stdout: good_summary, stderr: write_question + wrote }
 
-const drops_hospital = good_table.replace("Hospital - -", "Hospital B1 1")
-
 // What the engineer does with the editor once. With no `saves`, the file is left as it is. An
 // editor that `lingers` stays open for a second after that.
 data Visit { saves: Text? = none, lingers: Bool = false, exit_code: u8 = 0 }
+
+const saves_and_lingers = Visit { saves: drops_clinic, lingers: true }
 
 // Stands in for the shell that runs the editor. On visit N, it copies what it's shown to shown/N,
 // and does what visits/N says.
@@ -48,13 +44,6 @@ fn fake_editor() -> u8 {
     panic("the editor was opened too often, or on a bad file: {e}")
   }
 }
-
-// What feeders.csv, bands.csv and old.txt have when a test begins.
-data Files { feeders: Text, bands: Text, in_service: Text? = none }
-
-const one_band = "stage,min_percent,max_percent\n1,8,12\n"
-const two_bands = "stage,min_percent,max_percent\n1,8,12\n2,8,12\n"
-const sample = Files { feeders: samples.feeders_file, bands: samples.bands_file }
 
 // Runs the scene on a machine with these files, and expects the editor to get just these visits.
 fn with_engineer(files: Files, visits: [Visit], scene: fn()) {
@@ -85,8 +74,44 @@ fn shown(visit: Int) -> Text {
   read_file("shown/{visit}") else panic("there was no such visit")
 }
 
+fn wait_for_lingering_editor() {
+  expect becomes_true(5s, () => read_file("lingering") is not none)
+}
+
+fn say_yes(process: HostProcess) -> CommandResult {
+  process.type_text("y\n")
+  exit_code = process.wait_for_exit(5s) else panic("the run didn't end")
+  CommandResult { exit_code, stdout: process.stdout(), stderr: process.stderr() }
+}
+
+// How a run that stops says to resume it.
+table Offer   | words: Str {
+  run_again   | "run again with"
+  keep_revise | "keep --revise and add"
+}
+
+// Returns the path that a run offered for --from, in those words.
+fn offered_file(output: Str, offer: Offer = :run_again) -> Text {
+  (_, some(rest)) = output.cut_text("block-review: to resume your edits, {offer.words} --from ")
+    else panic("there was no such offer")
+  rest.trim()
+}
+
 fn refusal(message: Str) -> CommandResult {
   CommandResult { exit_code: 2, stderr: "block-review: {message}\n" }
+}
+
+// Returns what follows the summary's last row.
+fn after_summary(text: Str) -> Text {
+  (_, some(rest)) = text.cut_text("\n  all ") else panic("there's no summary")
+  rest.cut('\n').1 else ""
+}
+
+// The file has the run's whole summary, which ends with this list, and then this table.
+fn expect_revision_written(file: Str, run: CommandResult, list: Str, table: Str) {
+  expect run.exit_code == 0 and after_summary(run.stdout) == list
+  summary = run.stdout.lines().map(line => "#> {line}\n").join("")
+  expect read_file(file) == "#> Block table for review\n#>\n{summary}#>\n{table}"
 }
 
 test "the proposal is opened, and can be accepted as it is" with scenarios {
@@ -248,10 +273,6 @@ test "the summary is on the terminal that asks, once, wherever the output goes" 
   })
 }
 
-fn wait_for_lingering_editor() {
-  expect becomes_true(5s, () => read_file("lingering") is not none)
-}
-
 test "what's typed while the editor is open doesn't answer the last question" with scenarios {
   with_engineer(sample, [Visit { lingers: true }], () => {
     process = start_command("TERM={each("xterm", "dumb")} {inputs}", has_terminal: true)
@@ -299,11 +320,6 @@ test "an output that can't be right is refused before the editor opens" with sce
   })
 }
 
-const quay = Files {
-  feeders: "feeder,load_mw,essential\nQuay,10,no\nTown,90,yes\n",
-  bands: one_band,
-}
-
 test "--out can't be an input under another name" with scenarios {
   with_engineer(quay, [], () => {
     expect run_command("feeders.csv bands.csv --out ./bands.csv", input: "y\n")
@@ -334,26 +350,13 @@ test "a bad --out is named before a bad table in service" with scenarios {
   })
 }
 
-test "a table that was written can be revised in place" with scenarios {
+test "a table that was written can be edited again in place" with scenarios {
   with_engineer(sample, [Visit { saves: "# Agreed\n{good_table}" }, Visit {}], () => {
     expect run_command(inputs, input: "y\n") == accepted
     first = read_file("table.txt")
     expect run_command("{inputs} --from table.txt", input: "y\n").exit_code == 0
     expect read_file("table.txt") == first
   })
-}
-
-// How a run that stops says to resume it.
-table Offer   | words: Str {
-  run_again   | "run again with"
-  keep_revise | "keep --revise and add"
-}
-
-// Returns the path that a run offered for --from, in those words.
-fn offered_file(output: Str, offer: Offer = :run_again) -> Text {
-  (_, some(rest)) = output.cut_text("block-review: to resume your edits, {offer.words} --from ")
-    else panic("there was no such offer")
-  rest.trim()
 }
 
 test "edits can be resumed, however the editing ended" with scenarios {
@@ -596,14 +599,7 @@ test "whatever fails after the yes, the file is whole and the edits are somewher
   })
 }
 
-const town = Files {
-  feeders: "feeder,load_mw,essential\nMill Road,10,no\nClinic,10,no\nTown,80,no\n",
-  bands: one_band,
-}
-
-const drops_clinic = "Mill Road - - 10\nClinic B1 1 10\nTown - - 80\n"
 const essential_clinic = town.feeders.replace("Clinic,10,no", "Clinic,10,yes")
-const saves_and_lingers = Visit { saves: drops_clinic, lingers: true }
 
 type Pause = in_editor | at_question
 
@@ -615,12 +611,6 @@ fn say_yes_after(pause: Pause, arguments: Str, meanwhile: fn()) -> CommandResult
   expect becomes_true(5s, () => process.stderr().contains("for review?"))
   if pause is :at_question { meanwhile() }
   say_yes(process)
-}
-
-fn say_yes(process: HostProcess) -> CommandResult {
-  process.type_text("y\n")
-  exit_code = process.wait_for_exit(5s) else panic("the run didn't end")
-  CommandResult { exit_code, stdout: process.stdout(), stderr: process.stderr() }
 }
 
 // The run says that just these files have changed, each once, and offers the table `kept`.
@@ -730,8 +720,6 @@ test "a request to stop just after the yes isn't taken for a changed file" with 
 }
 
 const resume_in_place = "{inputs} --from table.txt"
-const old_table = "Mill Road B1 1 10\nClinic - - 10\nTown - - 80\n"
-const other_table = old_table.replace("B1", "B2")
 
 test "a table that's put at --out during the review isn't replaced" with scenarios {
   with_engineer(town, [saves_and_lingers], () => {
@@ -874,36 +862,6 @@ test "blank lines in a table with CR LF endings are written as they were saved" 
   })
 }
 
-const revise = "feeders.csv bands.csv --revise old.txt --out new.txt"
-
-const this_years_feeders = """
-  feeder,load_mw,essential
-  Mill Road,10.5,no
-  Clinic,9,no
-  Harbour,11,no
-  New Estate,9.5,no
-  Town,60,no
-
-  """
-
-const last_years_table = """
-  #> Block table for review
-  # agreed with the council
-  Mill Road   B1  1  10.000
-  Clinic      B2  2       9
-  Old Quay    -   -   4.000
-
-  HARBOUR     -   -  11.000
-  Town        -   -  66.000
-
-  """
-
-const a_year_later = Files {
-  feeders: this_years_feeders,
-  bands: two_bands,
-  in_service: last_years_table,
-}
-
 test "a table in service that can't be used is refused before the editor opens" with scenarios {
   (lines, reason) = each(
     ("\n# Mill Road B1 1 10", "the table has no rows"),
@@ -935,39 +893,7 @@ test "a table in service that can't be read is refused, even when resuming" with
   })
 }
 
-const carried_table = """
-  # agreed with the council
-  Mill Road   B1  1  10.500
-  Clinic      B2  2       9
-  # retired: Old Quay    -   -   4.000
-
-  Harbour     -   -  11.000
-  Town        -   -  60.000
-  New Estate  -   -   9.500
-
-  """
-
 const no_changes = "Changes from the table in service: 0\n"
-
-const two_changes = """
-  Changes from the table in service: 2
-  New Estate: new -> not dropped
-  Old Quay: not dropped -> retired
-
-  """
-
-// Returns what follows the summary's last row.
-fn after_summary(text: Str) -> Text {
-  (_, some(rest)) = text.cut_text("\n  all ") else panic("there's no summary")
-  rest.cut('\n').1 else ""
-}
-
-// The file has the run's whole summary, which ends with this list, and then this table.
-fn expect_revision_written(file: Str, run: CommandResult, list: Str, table: Str) {
-  expect run.exit_code == 0 and after_summary(run.stdout) == list
-  summary = run.stdout.lines().map(line => "#> {line}\n").join("")
-  expect read_file(file) == "#> Block table for review\n#>\n{summary}#>\n{table}"
-}
 
 test "the table in service is carried forward, and can be accepted as it is" with scenarios {
   with_engineer(a_year_later, [Visit {}], () => {
@@ -1126,30 +1052,6 @@ test "a revision stops if another has replaced the table in service first" with 
   })
 }
 
-const renamed_feeders = """
-  feeder,load_mw,essential,former_name
-  Mill Lane,10.5,no,Mill Road
-  Clinic,9,no,
-  Wharf,11,no,Harbour
-  Town,69.5,no,Market Square
-
-  """
-
-const table_with_old_names = """
-  # agreed with the council
-  Mill Road   B1  1  10.000
-  Clinic      B2  2   9.000
-  HARBOUR     -   -  11.000
-  Town        -   -  69.500
-
-  """
-
-const renamed = Files {
-  feeders: renamed_feeders,
-  bands: two_bands,
-  in_service: table_with_old_names,
-}
-
 test "a former name that a table couldn't have is refused, with or without --revise"
     with scenarios {
   (feeders, reason) = each(
@@ -1225,15 +1127,6 @@ test "without --revise, a former name can be any feeder's" with scenarios {
     expect run_command(inputs, input: "y\n").exit_code == 0
   })
 }
-
-const table_with_new_names = """
-  # agreed with the council
-  Mill Lane   B1  1  10.500
-  Clinic      B2  2   9.000
-  Wharf       -   -  11.000
-  Town        -   -  69.500
-
-  """
 
 test "a former name that's emptied during the review stops it" with scenarios {
   with_engineer(renamed, [Visit { lingers: true }], () => {
@@ -1353,18 +1246,6 @@ test "so are ditto marks on both sides of a feeder" with scenarios {
   })
 }
 
-const feeders_with_notes = """
-  feeder,load_mw,essential,note
-  Quay,10,no,"rural, overhead"
-  Mill,10,no,"relay changed
-  in May"
-  Dock,1,no,
-  Town,79,yes,
-
-  """
-
-const docks = Files { feeders: feeders_with_notes, bands: two_bands }
-
 test "a note can have a comma or a line break" with scenarios {
   with_engineer(docks, [Visit {}], () => {
     run = run_command("feeders.csv bands.csv --out new.txt", input: "y\n")
@@ -1373,8 +1254,6 @@ test "a note can have a comma or a line break" with scenarios {
     expect written.map(row => row.feeder).sorted() == ["Dock", "Mill", "Quay", "Town"]
   })
 }
-
-const mended_blocks = "Quay  B1  1  10\nMill  B2  2  10\nDock  B1  1   1\nTown  -   -  79\n"
 
 test "a block under a second spelling is carried forward, and is at fault" with scenarios {
   in_service = "Quay  B1  1  10\nMill  b1  2  10\nDock  b1  1   1\nTown  -   -  79\n"
