@@ -1,23 +1,21 @@
 // These tests run the real main on a simulated machine, with a scripted engineer at the editor.
 import sim
 import tasks
-import unix
 import server/scenarios {
-  CommandResult, HostProcess, becomes_true, main_host, read_file, run_command, start_command,
-  write_file,
+  CommandResult, HostProcess, becomes_true, read_file, run_command, start_command, write_file,
 }
 import ./samples { good_table }
 import ./scenes/setups {
   Files, a_year_later, carried_table, docks, drops_clinic, drops_hospital, good_summary,
   last_years_table, mended_blocks, old_table, one_band, other_table, renamed, renamed_feeders,
-  sample, table_with_new_names, this_years_feeders, town, two_changes,
+  sample, table_with_new_names, town, two_changes,
 }
 
 pub const inputs = "feeders.csv bands.csv --out table.txt"
 pub const revise = "feeders.csv bands.csv --revise old.txt --out new.txt"
-const write_question = "Write this table to table.txt for review? [y/N]\n"
+pub const write_question = "Write this table to table.txt for review? [y/N]\n"
 const wrote = "block-review: wrote table.txt\n"
-const accepted = CommandResult { stdout: good_summary, stderr: write_question + wrote }
+pub const accepted = CommandResult { stdout: good_summary, stderr: write_question + wrote }
 
 // What the engineer does with the editor once. With no `saves`, the file is left as it is. An
 // editor that `lingers` stays open for a second after that.
@@ -74,7 +72,7 @@ pub fn shown(visit: Int) -> Text {
   read_file("shown/{visit}") else panic("there was no such visit")
 }
 
-fn wait_for_lingering_editor() {
+pub fn wait_for_lingering_editor() {
   expect becomes_true(5s, () => read_file("lingering") is not none)
 }
 
@@ -85,13 +83,13 @@ fn say_yes(process: HostProcess) -> CommandResult {
 }
 
 // How a run that stops says to resume it.
-table Offer   | words: Str {
-  run_again   | "run again with"
-  keep_revise | "keep --revise and add"
+pub table Offer | words: Str {
+  run_again     | "run again with"
+  keep_revise   | "keep --revise and add"
 }
 
 // Returns the path that a run offered for --from, in those words.
-fn offered_file(output: Str, offer: Offer = :run_again) -> Text {
+pub fn offered_file(output: Str, offer: Offer = :run_again) -> Text {
   (_, some(rest)) = output.cut_text("block-review: to resume your edits, {offer.words} --from ")
     else panic("there was no such offer")
   rest.trim()
@@ -102,13 +100,13 @@ pub fn refusal(message: Str) -> CommandResult {
 }
 
 // Returns what follows the summary's last row.
-fn after_summary(text: Str) -> Text {
+pub fn after_summary(text: Str) -> Text {
   (_, some(rest)) = text.cut_text("\n  all ") else panic("there's no summary")
   rest.cut('\n').1 else ""
 }
 
 // The file has the run's whole summary, which ends with this list, and then this table.
-fn expect_revision_written(file: Str, run: CommandResult, list: Str, table: Str) {
+pub fn expect_revision_written(file: Str, run: CommandResult, list: Str, table: Str) {
   expect run.exit_code == 0 and after_summary(run.stdout) == list
   summary = run.stdout.lines().map(line => "#> {line}\n").join("")
   expect read_file(file) == "#> Block table for review\n#>\n{summary}#>\n{table}"
@@ -289,37 +287,6 @@ test "of two engineers who are asked at once, the second doesn't overwrite the f
   })
 }
 
-test "a table that was written can be edited again in place" with scenarios {
-  with_engineer(sample, [Visit { saves: "# Agreed\n{good_table}" }, Visit {}], () => {
-    expect run_command(inputs, input: "y\n") == accepted
-    first = read_file("table.txt")
-    expect run_command("{inputs} --from table.txt", input: "y\n").exit_code == 0
-    expect read_file("table.txt") == first
-  })
-}
-
-test "edits can be resumed, however the editing ended" with scenarios {
-  ending = each(Visit {}, Visit { saves: "" }, Visit { exit_code: 1 })
-  with_engineer(
-    sample,
-    [Visit { saves: drops_hospital }, ending, Visit { saves: good_table }],
-    () => {
-      kept = offered_file(run_command(inputs).stderr)
-      expect run_command("{inputs} --from {kept}", input: "y\n") == accepted
-      expect shown(2) == shown(1)
-    },
-  )
-}
-
-test "comments that are saved while giving up are kept, below the earlier table" with scenarios {
-  (saved, comment) = each(("#> Title\n# mine\n\n", "# mine"), ("# Quay B1 1 10", "# Quay B1 1 10"))
-  with_engineer(sample, [Visit { saves: drops_hospital }, Visit { saves: saved }], () => {
-    run = run_command(inputs)
-    expect run.exit_code == 1 and run.stderr.starts_with("block-review: nothing was written\n")
-    expect read_file(offered_file(run.stderr)) == "{drops_hospital}\n{comment}\n"
-  })
-}
-
 test "a table that's saved with any kind of line ending is read" with scenarios {
   saved = "#> Title\n{good_table}\n".replace("\n", each("\n", "\r\n", "\r"))
   with_engineer(sample, [Visit { saves: saved }], () => {
@@ -335,13 +302,6 @@ test "a table with CR line endings and one last LF isn't taken for giving up" wi
   })
 }
 
-test "a table with CR line endings can be resumed" with scenarios {
-  with_engineer(sample, [Visit {}], () => {
-    write_file("start.txt", "#> Title\n{good_table}\n".replace("\n", "\r"))
-    expect run_command("{inputs} --from start.txt", input: "y\n") == accepted
-  })
-}
-
 test "a row that follows a comment and a CR is checked" with scenarios {
   visits = [
     Visit { saves: "{good_table}\n# moved\rHospital B1 1 60\n" },
@@ -350,191 +310,6 @@ test "a row that follows a comment and a CR is checked" with scenarios {
   with_engineer(sample, visits, () => {
     expect run_command(inputs, input: "y\n") == accepted
     expect shown(1).contains("\nHospital B1 1 60\n#> ^ Hospital is listed 2 times")
-  })
-}
-
-test "edits are kept if the engineer says no, or the table can't be written" with scenarios {
-  with_engineer(sample, [Visit { saves: good_table }], () => {
-    (answer, exit_code) = each(("n\n", 1), ("y\n", 3))
-    process = start_command(inputs)
-    expect becomes_true(5s, () => process.stderr().contains("for review?"))
-    main_host().edit_disk(disk => { disk.free_bytes = 0 })
-    process.type_text(answer)
-    expect process.wait_for_exit(5s) == exit_code
-    expect read_file(offered_file(process.stderr())) == "{good_table}\n"
-  })
-}
-
-test "what a failing editor saved isn't accepted, or lost" with scenarios {
-  with_engineer(sample, [Visit { saves: good_table, exit_code: 1 }], () => {
-    run = run_command(inputs, input: "y\n")
-    expect run.exit_code == 3 and read_file("table.txt") is none
-    expect read_file(offered_file(run.stderr)) == good_table
-  })
-}
-
-test "resuming after a failed editor starts from what it saved, and not from the visit before"
-    with scenarios {
-  visits = [Visit { saves: drops_hospital }, Visit { saves: good_table, exit_code: 1 }, Visit {}]
-  with_engineer(sample, visits, () => {
-    kept = offered_file(run_command(inputs).stderr)
-    expect run_command("{inputs} --from {kept}", input: "y\n") == accepted
-  })
-}
-
-// Returns the files that README.md says to look for.
-fn backups() -> List<Text> {
-  var found = List<Text>()
-  main_host().edit_disk(disk => {
-    found =
-      disk.files.keys().filter(path => path.contains("block-review") and path.ends_with(".txt"))
-  })
-
-  found
-}
-
-test "edits outlast a kill, and are tidied away once the table is written" with scenarios {
-  with_engineer(sample, [Visit { saves: good_table }], () => {
-    process = start_command(inputs)
-    expect becomes_true(5s, () => process.stderr().contains(write_question))
-    if each(true, false) {
-      process.signal(:kill)
-      expect backups().map(path => read_file(path)) == ["{good_table}\n"]
-    } else {
-      process.type_text("y\n")
-      expect process.wait_for_exit(5s) == 0 and backups().is_empty()
-    }
-  })
-}
-
-test "what's saved in an open editor outlasts a lost terminal or a kill" with scenarios {
-  visits = [Visit { saves: drops_hospital }, Visit { saves: good_table, lingers: true }]
-  with_engineer(sample, visits, () => {
-    process = start_command(inputs, has_terminal: true)
-    wait_for_lingering_editor()
-    signal: unix.SignalKind = each(:hup, :term, :kill)
-    process.signal(signal)
-    expect process.wait_for_exit(10s) is some(code) and code != 0
-    expect read_file("table.txt") is none
-    kept = backups().filter_map(path => read_file(path))
-    expect kept.size == 2 and kept.has(good_table) and kept.has("{drops_hospital}\n")
-    if signal != :kill {
-      expect backups().all(path => path.contains("block-review-"))
-      expect backups()
-        .all(path => process.terminal_output().contains(path.cut_last('/').1 else path))
-    }
-  })
-}
-
-test "Ctrl-C at a plain question says where the edits are" with scenarios {
-  with_engineer(sample, [Visit { saves: good_table }], () => {
-    process = start_command(inputs)
-    expect becomes_true(5s, () => process.stderr().contains(write_question))
-    process.signal(:int)
-    expect process.wait_for_exit(10s) == 130
-    expect read_file(offered_file(process.stderr())) == "{good_table}\n"
-  })
-}
-
-test "any request to stop, at any question, ends the run and names the edits" with scenarios {
-  (saved, question) = each((Text(good_table), "for review?"), (drops_hospital, "Edit it again?"))
-  var visits: List<Visit> = [Visit { saves: saved }]
-  if saved == drops_hospital { visits.push(Visit {}) }
-  with_engineer(sample, visits, () => {
-    process = start_command("TERM={each("xterm", "dumb")} {inputs}", has_terminal: true)
-    expect becomes_true(5s, () => process.terminal_output().contains(question))
-    signal: unix.SignalKind = each(:hup, :int, :quit, :term)
-    process.signal(signal)
-    expect process.wait_for_exit(10s) == signal.exit_code()
-    expect read_file(offered_file(process.terminal_output())) == "{saved}\n"
-    expect read_file("table.txt") is none
-  })
-}
-
-type Ending =
-  | says_no
-  | gives_up
-  | editor_fails
-  | terminal_is_lost
-  | is_terminated
-  | input_changes
-  | disk_fills
-
-fn last_visit(ending: Ending) -> Visit {
-  Visit {
-    saves: if ending is :gives_up { "" } else { good_table },
-    lingers: true,
-    exit_code: if ending is :editor_fails { 1 } else { 0 },
-  }
-}
-
-// Does what's left to do once the editor of `last_visit` has saved.
-fn bring_about(ending: Ending, process: HostProcess) {
-  wait_for_lingering_editor()
-  match ending {
-    :says_no => process.type_text("n\n")
-    :gives_up | :editor_fails => {}
-    :terminal_is_lost => process.signal(:hup)
-    :is_terminated => process.signal(:term)
-    :input_changes => {
-      write_file("bands.csv", one_band)
-      process.type_text("y\n")
-    }
-    :disk_fills => {
-      expect becomes_true(5s, () => process.stderr().contains(write_question))
-      main_host().edit_disk(disk => { disk.free_bytes = 0 })
-      process.type_text("y\n")
-    }
-  }
-}
-
-test "however a run ends, its one offer has the last save, and keeps any --revise" with scenarios {
-  ending = each(Ending.all)
-  (options, offer) = each(
-    ("", Offer.run_again),
-    (" --from old.txt", Offer.run_again),
-    (" --revise old.txt", Offer.keep_revise),
-    (" --revise old.txt --from old.txt", Offer.keep_revise),
-  )
-
-  // Giving up saves no rows, so there's only an offer if an earlier visit did.
-  var visits = List<Visit>()
-  if ending is :gives_up or each(false, true) { visits.push(Visit { saves: drops_hospital }) }
-  visits.push(last_visit(ending))
-  last_save = if ending is :gives_up { drops_hospital } else { Text(good_table) }
-
-  with_engineer(Files { ..sample, in_service: good_table.replace("B2", "B9") }, visits, () => {
-    process = start_command("{inputs}{options}")
-    bring_about(ending, process)
-    expect process.wait_for_exit(10s) is some(code) and code != 0
-    stderr = process.stderr()
-    expect stderr.count("--from") == 1
-    expect read_file(offered_file(stderr, offer))?.trim_end() == last_save
-
-    // Any earlier copy is named too.
-    expect backups().all(path => stderr.contains(path.cut_last('/').1 else path))
-  })
-}
-
-test "whatever fails after the yes, the file is whole and the edits are somewhere" with scenarios {
-  with_engineer(sample, [Visit { saves: good_table }], () => {
-    replaces = each(false, true)
-    if replaces { write_file("table.txt", "old") }
-    before = read_file("table.txt")
-    process = start_command(inputs)
-    expect becomes_true(5s, () => process.stderr().contains("for review?"))
-    simulate(() => {
-      process.type_text("y\n")
-      _ = process.wait_for_exit(1m)
-    })
-
-    after = read_file("table.txt")
-    is_written = after?.starts_with("#> Block table") == true
-      and after?.ends_with("#>\n{good_table}\n") == true
-    if not is_written {
-      expect after == before and process.exit_code() != 0
-      expect backups().map(path => read_file(path)) == ["{good_table}\n"]
-    }
   })
 }
 
@@ -790,40 +565,6 @@ test "the table in service is carried forward, and can be accepted as it is" wit
   })
 }
 
-test "with --from too, nothing is carried forward" with scenarios {
-  with_engineer(a_year_later, [Visit {}], () => {
-    expect run_command("{revise} --from old.txt").exit_code == 1
-    expect draft.read(shown(0)) == draft.read(last_years_table)
-  })
-}
-
-test "a revision is resumed with its changes counted from the table in service" with scenarios {
-  mended = carried_table
-    .replace("Clinic      B2  2", "Clinic - -")
-    .replace("New Estate  -   -", "New Estate B2 2")
-    .replace("B1  1", "A 1")
-  four_changes = """
-    Changes from the table in service: 4
-    Clinic: B2 stage 2 -> not dropped
-    Mill Road: B1 stage 1 -> A stage 1
-    New Estate: new -> B2 stage 2
-    Old Quay: not dropped -> retired
-
-    """
-
-  feeders = this_years_feeders.replace("Clinic,9,no", "Clinic,9,yes")
-  with_engineer(Files { ..a_year_later, feeders }, [Visit { saves: mended }, Visit {}], () => {
-    first = run_command(revise, input: "n\n")
-    expect shown(0).starts_with("#> This table has 1 problem.\n")
-    expect shown(0).contains("\nClinic      B2  2       9\n#> ^ Clinic is essential")
-    expect first.exit_code == 1 and after_summary(first.stdout) == four_changes
-    expect read_file("new.txt") is none
-
-    second = run_command("{revise} --from {offered_file(first.stderr, :keep_revise)}", input: "y\n")
-    expect_revision_written("new.txt", second, four_changes, mended)
-  })
-}
-
 test "a revision that's revised again in place has no changes, and the same lines" with scenarios {
   with_engineer(a_year_later, [Visit {}, Visit {}], () => {
     expect run_command(revise, input: "y\n").exit_code == 0
@@ -1064,20 +805,5 @@ test "a slip of case or an invisible character doesn't put a block in two stages
     expect run_command(inputs, input: "y\n").exit_code == 0
     expect read_file("table.txt")?.ends_with("#>\n{mended_blocks}") == true
     expect shown(1).contains("\nMill  {slip}  2  10\n#> ^ block {slip} resembles B1 above")
-  })
-}
-
-test "a revision in place that's resumed as offered keeps its list of changes" with scenarios {
-  spares_dock = mended_blocks.replace("Dock  B1  1", "Dock  -   -")
-  with_engineer(docks, [Visit { saves: spares_dock }, Visit {}], () => {
-    write_file("new.txt", mended_blocks)
-    arguments = "feeders.csv bands.csv --revise new.txt --out new.txt"
-    first = run_command(arguments, input: "n\n")
-    expect first.exit_code == 1
-
-    resumed =
-      run_command("{arguments} --from {offered_file(first.stderr, :keep_revise)}", input: "y\n")
-    list = "Changes from the table in service: 1\nDock: B1 stage 1 -> not dropped\n"
-    expect_revision_written("new.txt", resumed, list, spares_dock)
   })
 }
