@@ -26,14 +26,16 @@ feeders = "".join(f"Feeder {number},1,no\n" for number in range(10_000))
 
 
 @contextlib.contextmanager
-def started(out, editor=EDIT, feeders="feeders.csv", stdout=subprocess.DEVNULL, pass_fds=()):
+def started(
+    out, editor=EDIT, feeders="feeders.csv", more=(), stdout=subprocess.DEVNULL, pass_fds=()
+):
     """Starts a run that says yes. Its editor is a shell script."""
     OPENED.unlink(missing_ok=True)
     (TOP / "editor").write_text(f"touch opened; {editor}")
     (TOP / "answer").write_text("y\n")
     with open("answer") as answer, open("messages", "w") as messages:
         run = subprocess.Popen(
-            [PROGRAM, feeders, "bands.csv", "--out", out],
+            [PROGRAM, feeders, "bands.csv", "--out", out, *more],
             env=dict(os.environ, VISUAL="sh ./editor", TMPDIR=str(TOP / "temp")),
             stdin=answer, stdout=stdout, stderr=messages, pass_fds=pass_fds,
         )
@@ -168,19 +170,32 @@ def link_stays_and_its_file_is_replaced():
     assert os.path.islink("current.txt") and file.read_text() == QUAY_TABLE
 
 
-def standard_output_is_added_to_and_not_compared():
+def table_in_service_is_named_once_though_out_links_to_it():
+    (TOP / "in_service.txt").write_text(QUAY_TABLE)
+    assert exit_code(
+        link("to_in_service", "in_service.txt"),
+        editor="echo Farm - - 0 >> in_service.txt",
+        feeders="quay.csv",
+        more=["--revise", "in_service.txt"],
+    ) == 3
+    assert messages().count("changed during the review") == 1, messages()
+
+
+def standard_output_is_added_to_and_not_compared(mode, kept):
     log = TOP / "log"
     log.write_text("earlier\n")
-    with log.open("a") as stdout:
+    with log.open(mode) as stdout:
         assert exit_code("/dev/stdout", editor=":", feeders="quay.csv", stdout=stdout) == 0
-    assert log.read_text() == "earlier\n" + QUAY_SUMMARY + QUAY_TABLE
+    assert log.read_text() == kept + QUAY_SUMMARY + QUAY_TABLE
 
 
 file_gets_table("folder/new.txt", "folder/new.txt")
 file_gets_table(link("to_folder", "folder") + "/../beside.txt", "beside.txt")
 file_gets_table(link("to_new_file", "folder/linked.txt"), "folder/linked.txt")
 link_stays_and_its_file_is_replaced()
-standard_output_is_added_to_and_not_compared()
+table_in_service_is_named_once_though_out_links_to_it()
+standard_output_is_added_to_and_not_compared("a", kept="earlier\n")
+standard_output_is_added_to_and_not_compared("w", kept="")
 assert exit_code("/dev/null") == 0
 
 for out in ["gone/new.txt", "folder/gone/new.txt", "gone/../new.txt", "table.txt/new.txt"]:

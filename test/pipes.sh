@@ -1,5 +1,5 @@
 #!/bin/sh
-# Tries the built program, $PROGRAM, on files that aren't plain ones.
+# Tries the built program, $PROGRAM, on inputs that are pipes. outputs.py tries each kind of --out.
 set -eu
 
 printf 'feeder,load_mw,essential\nHospital,90,yes\nQuay,10,no\n' > feeders.csv
@@ -28,30 +28,10 @@ review 0 : feeders.csv bands.csv --revise pipe -o revised.txt
 grep -qx '#> Changes from the table in service: 0' revised.txt
 rm table.txt
 
-# The table in service is named once, though --out is a link to it.
-ln -s revised.txt link
-review 3 'echo Farm - - 0 >> revised.txt' feeders.csv bands.csv --revise revised.txt -o link
-test "$(grep -c 'changed during the review' messages)" -eq 1
-
 # The other input is still read again.
 cat bands.csv > pipe &
 review 3 'echo Farm,0,no >> feeders.csv' feeders.csv pipe -o table.txt
 grep -qx 'block-review: feeders.csv changed during the review' messages
-
-# An output that isn't replaced isn't compared, though the summary has changed this one.
-review 0 : feeders.csv bands.csv -o /dev/stdout
-grep -q '^#> Block table for review' output
-review 0 : feeders.csv bands.csv -o /dev/null
-
-# The table reaches a pipe that's passed as bash passes >(cat > piped.txt), and a named one.
-review 0 : feeders.csv bands.csv -o expected.txt
-{ review 0 : feeders.csv bands.csv -o /dev/fd/3 3>&1 && touch passed; } | cat > piped.txt
-test -e passed
-cmp expected.txt piped.txt
-timeout 60 cat pipe > piped.txt &
-review 0 : feeders.csv bands.csv -o pipe
-wait $!
-cmp expected.txt piped.txt
 
 # A pipe that takes a plain file's place isn't waited for.
 review 3 'mv pipe bands.csv' feeders.csv bands.csv -o table.txt
