@@ -17,13 +17,13 @@ spec fn is_carried(known: Grid, in_service: InService, line: Text, carried: Text
   :row(was) = rows.read_line(line) else return carried == line
   key = grid.resemblance_key(was.feeder)
   (every name, feeder in known.feeders {
-    if renames.key_of(known, in_service.settings, name) == key {
+    if renames.row_key_spec(known, in_service.settings, name) == key {
       reads_as(carried, Row { feeder: name, place: was.place, load: feeder.load })
         and if was.feeder == name and was.load == feeder.load { carried == line }
     }
   })
     and if (every name, _ in known.feeders {
-      renames.key_of(known, in_service.settings, name) != key
+      renames.row_key_spec(known, in_service.settings, name) != key
     }) {
       carried.bytes == "# retired: ".bytes + line.bytes
     }
@@ -33,13 +33,13 @@ spec fn is_carried(known: Grid, in_service: InService, line: Text, carried: Text
 spec fn is_new(known: Grid, in_service: InService, line: Text) -> Bool {
   any name, feeder in known.feeders {
     reads_as(line, Row { feeder: name, place: none, load: feeder.load })
-      and not in_service.settings.has(renames.key_of(known, in_service.settings, name))
+      and not in_service.settings.has(renames.row_key_spec(known, in_service.settings, name))
   }
 }
 
 pub fn forward(known: Grid, in_service: InService) -> Draft {
   proved require grid.has_usable_names(known.feeders)
-  proved require renames.is_clear(known, in_service.settings)
+  proved require renames.leaves_no_doubt(known, in_service.settings)
   spec was = in_service.table.lines
   claim result.lines.size >= was.size
   claim every at, line in was { is_carried(known, in_service, line, result.lines[at]) }
@@ -59,7 +59,7 @@ pub fn forward(known: Grid, in_service: InService) -> Draft {
 // The harms that a former name could do, or be too weak to prevent: a row loses its block or stage,
 // or goes to another feeder than one that has its name today, or had it before.
 pub proof fn rows_stay_with_their_feeders(known: Grid, in_service: InService, at: Size, was: Row) {
-  require grid.has_usable_names(known.feeders), renames.is_clear(known, in_service.settings)
+  require grid.has_usable_names(known.feeders), renames.leaves_no_doubt(known, in_service.settings)
   require at < in_service.table.lines.size
   require rows.read_line(in_service.table.lines[at]) == :row(was)
 
@@ -76,10 +76,10 @@ pub proof fn rows_stay_with_their_feeders(known: Grid, in_service: InService, at
 // Each known feeder's name is there under the key of its row, and there are no others.
 spec fn indexes(names: Map<Text, Text>, known: Grid, in_service: InService) -> Bool {
   (every name, _ in known.feeders {
-    names.get(renames.key_of(known, in_service.settings, name)) == name
+    names.get(renames.row_key_spec(known, in_service.settings, name)) == name
   })
     and every key, name in names {
-      key == renames.key_of(known, in_service.settings, name)
+      key == renames.row_key_spec(known, in_service.settings, name)
         and known.feeders.has(name)
         and grid.is_name(name.bytes)
     }
@@ -88,13 +88,14 @@ spec fn indexes(names: Map<Text, Text>, known: Grid, in_service: InService) -> B
 // The names are in the feeder file's order.
 fn names_by_key(known: Grid, in_service: InService) -> Map<Text, Text> {
   proved require grid.has_usable_names(known.feeders)
-  proved require renames.shares_no_row(known, in_service.settings)
+  proved require renames.leaves_no_doubt(known, in_service.settings)
   claim indexes(result, known, in_service)
 
+  proof renames.each_row_has_one_owner(known, in_service.settings)
   var names = Map<Text, Text>()
   for name, _ in known.feeders {
     invariant every key, seen in names {
-      key == renames.key_of(known, in_service.settings, seen)
+      key == renames.row_key_spec(known, in_service.settings, seen)
         and known.feeders.has(seen)
         and grid.is_name(seen.bytes)
     }

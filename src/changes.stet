@@ -14,13 +14,13 @@ pub data Change { feeder: Text, old_name: Text? = none, from: Standing, to: Stan
 
 // How the table in service has this feeder, under any spelling of its name or its former one.
 spec fn standing_in(known: Grid, settings: Map<Text, Setting>, feeder: Text) -> Standing {
-  was = settings.get(renames.key_of(known, settings, feeder)) else return :absent
+  was = settings.get(renames.row_key_spec(known, settings, feeder)) else return :absent
   :listed(was.place)
 }
 
 // The feeder's name in the table in service, if that's more than another spelling.
 spec fn old_name_in(known: Grid, settings: Map<Text, Setting>, feeder: Text) -> Text? {
-  was = settings.get(renames.key_of(known, settings, feeder)) else return none
+  was = settings.get(renames.row_key_spec(known, settings, feeder)) else return none
   if grid.resemblance_key(was.feeder) == grid.resemblance_key(feeder) { none } else { was.feeder }
 }
 
@@ -31,7 +31,7 @@ spec fn is_retired(
   revised: [Row],
 ) -> Bool {
   every row in revised {
-    renames.key_of(known, settings, row.feeder) != grid.resemblance_key(feeder)
+    renames.row_key_spec(known, settings, row.feeder) != grid.resemblance_key(feeder)
   }
 }
 
@@ -71,12 +71,12 @@ pub fn between(known: Grid, in_service: InService, revised: [Row]) -> List<Chang
   for done, row in revised {
     invariant every change in found { is_real(change, known, settings, revised) }
     invariant every seen in revised[..done] {
-      kept.has(renames.key_of(known, settings, seen.feeder))
+      kept.has(renames.row_key_spec(known, settings, seen.feeder))
         and covers_row(found, known, settings, seen)
     }
 
     invariant every key in kept {
-      any seen in revised { renames.key_of(known, settings, seen.feeder) == key }
+      any seen in revised { renames.row_key_spec(known, settings, seen.feeder) == key }
     }
 
     key = renames.row_key(known, in_service.settings, row.feeder)
@@ -141,12 +141,13 @@ pub proof fn changes_give_the_revised_table(
   rules.accepted_tables_do_no_harm(known, revised)
   prove every _, was in reread.settings {
     in_service.settings.get(grid.resemblance_key(was.feeder)) == was
-      and renames.key_of(known, in_service.settings, was.feeder) == grid.resemblance_key(was.feeder)
+      and renames.row_key_spec(known, in_service.settings, was.feeder)
+        == grid.resemblance_key(was.feeder)
   }
 
   prove every row in revised {
-    renames.key_of(known, reread.settings, row.feeder)
-      == renames.key_of(known, in_service.settings, row.feeder)
+    renames.row_key_spec(known, reread.settings, row.feeder)
+      == renames.row_key_spec(known, in_service.settings, row.feeder)
   }
 
   prove every _, was in reread.settings {
@@ -166,7 +167,7 @@ pub proof fn a_rename_is_no_work(
   feeder: Feeder,
   was: Setting,
 ) {
-  require rules.is_acceptable(known, revised), renames.is_clear(known, in_service.settings)
+  require rules.is_acceptable(known, revised), renames.leaves_no_doubt(known, in_service.settings)
   require revised.has(row), known.feeders.get(row.feeder) == feeder
   require feeder.former_key() is some(key) and in_service.settings.get(key) == was
   require was.place == row.place

@@ -161,7 +161,7 @@ fn read_grid(options: Options) -> Grid {
 
 fn read_in_service(options: Options, known: Grid) -> InService? {
   proved require grid.has_usable_names(known.feeders)
-  claim if succeeds and result is some(was) { renames.is_clear(known, was.settings) }
+  claim if succeeds and result is some(was) { renames.leaves_no_doubt(known, was.settings) }
   claim if succeeds and options.revise is some(file) {
     result is some(was) and has_read_settings(file, was)
   }
@@ -178,7 +178,7 @@ fn read_in_service(options: Options, known: Grid) -> InService? {
 
 fn first_draft(known: Grid, file: cli.File?, in_service: InService?) -> Draft {
   proved require grid.has_usable_names(known.feeders)
-  proved require if in_service is some(table) { renames.is_clear(known, table.settings) }
+  proved require if in_service is some(table) { renames.leaves_no_doubt(known, table.settings) }
 
   match (file, in_service) {
     (some(named), _) => draft.read(read_input(named))

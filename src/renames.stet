@@ -3,44 +3,14 @@ import ./grid { Feeder, Grid }
 import ./service { Setting }
 import ./sheet { BadInput }
 
-// A feeder's row is the one under its own name. If there's none, it's any under its former name.
-pub spec fn key_of(known: Grid, settings: Map<Text, Setting>, name: Text) -> Text {
-  own = grid.resemblance_key(name)
-  feeder = known.feeders.get(name) else return own
-  former = feeder.former_key() else return own
-  if settings.has(former) and not settings.has(own) { former } else { own }
-}
-
-// No row is two feeders'.
-pub spec fn shares_no_row(known: Grid, settings: Map<Text, Setting>) -> Bool {
-  every one, _ in known.feeders {
-    every other, _ in known.feeders {
-      if one != other {
-        key_of(known, settings, one) != key_of(known, settings, other)
-      }
-    }
-  }
-}
-
-// A row under the feeder's former name is that feeder's.
-spec fn heeds_former_name(known: Grid, settings: Map<Text, Setting>, name: Text) -> Bool {
-  feeder = known.feeders.get(name) else return true
-  key = feeder.former_key() else return true
-  not settings.has(key) or key_of(known, settings, name) == key
-}
-
-pub spec fn is_clear(known: Grid, settings: Map<Text, Setting>) -> Bool {
-  shares_no_row(known, settings)
-    and every name, _ in known.feeders { heeds_former_name(known, settings, name) }
-}
-
 // A row with this key has the feeder's name today, or its former one.
 pub spec fn could_own(name: Text, feeder: Feeder, key: Text) -> Bool {
   grid.resemblance_key(name) == key or feeder.former_key() == key
 }
 
-// No row could be either of two feeders, and no feeder could be either of two rows.
-spec fn leaves_no_doubt(known: Grid, settings: Map<Text, Setting>) -> Bool {
+// When a revision may go on: no row could be either of two feeders, and no feeder could be either
+// of two rows.
+pub spec fn leaves_no_doubt(known: Grid, settings: Map<Text, Setting>) -> Bool {
   every name, feeder in known.feeders {
     every key, _ in settings {
       if could_own(name, feeder, key) {
@@ -55,6 +25,33 @@ spec fn leaves_no_doubt(known: Grid, settings: Map<Text, Setting>) -> Bool {
   }
 }
 
+// What `row_key` has to return: the key of the row under the feeder's own name, or of the one under
+// its former name. `check` refuses a revision in which it has both.
+pub spec fn row_key_spec(known: Grid, settings: Map<Text, Setting>, name: Text) -> Text {
+  own = grid.resemblance_key(name)
+  feeder = known.feeders.get(name) else return own
+  former = feeder.former_key() else return own
+  if settings.has(former) and not settings.has(own) { former } else { own }
+}
+
+// In a revision that goes on, each feeder has a key of its own, and gets any row that could be its.
+pub proof fn each_row_has_one_owner(known: Grid, settings: Map<Text, Setting>) {
+  require grid.has_usable_names(known.feeders), leaves_no_doubt(known, settings)
+  claim every one, _ in known.feeders {
+    every other, _ in known.feeders {
+      if one != other {
+        row_key_spec(known, settings, one) != row_key_spec(known, settings, other)
+      }
+    }
+  }
+
+  claim every name, feeder in known.feeders {
+    every key, _ in settings {
+      if could_own(name, feeder, key) { row_key_spec(known, settings, name) == key }
+    }
+  }
+}
+
 // Returns the key of the row that has the feeder's former name, unless that's its own name too.
 fn former_row(known: Grid, settings: Map<Text, Setting>, name: Text) -> Text? {
   feeder = try known.feeders.get(name)
@@ -64,7 +61,7 @@ fn former_row(known: Grid, settings: Map<Text, Setting>, name: Text) -> Text? {
 
 // Returns the key of the feeder's row. If it's new, that's its own name's key, which no row has.
 pub fn row_key(known: Grid, settings: Map<Text, Setting>, name: Text) -> Text {
-  claim result == key_of(known, settings, name)
+  claim result == row_key_spec(known, settings, name)
 
   own = grid.resemblance_key(name)
   if settings.has(own) { own } else { former_row(known, settings, name) else own }
@@ -75,7 +72,6 @@ pub fn row_key(known: Grid, settings: Map<Text, Setting>, name: Text) -> Text {
 pub fn check(known: Grid, settings: Map<Text, Setting>) {
   proved require grid.has_usable_names(known.feeders)
   claim succeeds == leaves_no_doubt(known, settings)
-  claim if succeeds { is_clear(known, settings) }
 
   if known.feeders.all((_, feeder) => feeder.former_name is none) { return }
 
@@ -97,10 +93,11 @@ pub fn check(known: Grid, settings: Map<Text, Setting>) {
         and (key == grid.resemblance_key(owner) or not _rest.has(owner))
     }
 
-    invariant every seen, _ in known.feeders {
-      if not _rest.has(seen) {
-        owners.get(key_of(known, settings, seen)) == seen
-          and heeds_former_name(known, settings, seen)
+    invariant every seen, feeder in known.feeders {
+      every key, _ in settings {
+        if not _rest.has(seen) and could_own(seen, feeder, key) {
+          owners.get(key) == seen and key == row_key_spec(known, settings, seen)
+        }
       }
     }
 
