@@ -1,11 +1,12 @@
 // Carries the table in service forward to today's feeders. Nothing is moved, so the result may not
 // pass.
 import ./draft { Draft }
+import ./encoding
 import ./grid { Grid }
+import ./naming { resemblance_key }
 import ./renames
 import ./rows { Row }
 import ./service { InService }
-import ./spacing
 
 spec fn reads_as(line: Text, row: Row) -> Bool {
   if rows.read_line(line) returns found { found == :row(row) }
@@ -15,7 +16,7 @@ spec fn reads_as(line: Text, row: Row) -> Bool {
 // Every other line is kept, and so is one that's already right.
 spec fn is_carried(known: Grid, in_service: InService, line: Text, carried: Text) -> Bool {
   :row(was) = rows.read_line(line) else return carried == line
-  key = grid.resemblance_key(was.feeder)
+  key = resemblance_key(was.feeder)
   (every name, feeder in known.feeders {
     if renames.row_key_spec(known, in_service.settings, name) == key {
       reads_as(carried, Row { feeder: name, place: was.place, load: feeder.load })
@@ -63,7 +64,7 @@ pub proof fn rows_stay_with_their_feeders(known: Grid, in_service: InService, at
   require at < in_service.table.lines.size
   require rows.read_line(in_service.table.lines[at]) == :row(was)
 
-  spec key = grid.resemblance_key(was.feeder)
+  spec key = resemblance_key(was.feeder)
   claim if forward(known, in_service) returns carried {
     every name, feeder in known.feeders {
       if renames.could_own(name, feeder, key) {
@@ -81,7 +82,7 @@ spec fn indexes(names: Map<Text, Text>, known: Grid, in_service: InService) -> B
     and every key, name in names {
       key == renames.row_key_spec(known, in_service.settings, name)
         and known.feeders.has(name)
-        and grid.is_name(name.bytes)
+        and naming.is_name(name.bytes)
     }
 }
 
@@ -97,7 +98,7 @@ fn names_by_key(known: Grid, in_service: InService) -> Map<Text, Text> {
     invariant every key, seen in names {
       key == renames.row_key_spec(known, in_service.settings, seen)
         and known.feeders.has(seen)
-        and grid.is_name(seen.bytes)
+        and naming.is_name(seen.bytes)
     }
 
     names[renames.row_key(known, in_service.settings, name)] = name
@@ -111,9 +112,9 @@ fn carry_line(known: Grid, in_service: InService, names: Map<Text, Text>, line: 
   claim draft.is_own_line(result) and is_carried(known, in_service, line, result)
 
   :row(was) = rows.read_line(line) else return line
-  name = names.get(grid.resemblance_key(was.feeder)) else return "# retired: {line}"
+  name = names.get(resemblance_key(was.feeder)) else return "# retired: {line}"
   row = Row { feeder: name, place: was.place, load: known.feeders[name].load }
-  proof spacing.words_are_intact(line.bytes)
+  proof encoding.words_are_intact(line.bytes)
   if row == was { line } else { rows.write_like(line, row) }
 }
 

@@ -67,7 +67,7 @@ test "any name, block and spacing is carried forward, with the comment above it"
   cells = Row { feeder: feeder.upper_ascii(), place, load: loads.0 }.cells()
   var text = "# {comment.words().list().join(" ")}\n"
   for at, cell in cells { text.add("{gaps[at].text}{cell}") }
-  if text.contains(grid.lost_character) { return }  // Such a table is refused.
+  if text.contains(encoding.lost_character) { return }  // Such a table is refused.
 
   [above, line] = forward(known, service.read(text)).lines else panic("there are two lines")
   expect above == draft.read(text).lines[0]

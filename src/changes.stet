@@ -1,6 +1,7 @@
 // What the crews must change to get from the table in service to a revised one.
 import printf
 import ./grid { Feeder, Grid }
+import ./naming { resemblance_key }
 import ./renames
 import ./rows { Place, Row }
 import ./rules
@@ -21,7 +22,7 @@ spec fn standing_in(known: Grid, settings: Map<Text, Setting>, feeder: Text) -> 
 // The feeder's name in the table in service, if that's more than another spelling.
 spec fn old_name_in(known: Grid, settings: Map<Text, Setting>, feeder: Text) -> Text? {
   was = settings.get(renames.row_key_spec(known, settings, feeder)) else return none
-  if grid.resemblance_key(was.feeder) == grid.resemblance_key(feeder) { none } else { was.feeder }
+  if resemblance_key(was.feeder) == resemblance_key(feeder) { none } else { was.feeder }
 }
 
 spec fn is_retired(
@@ -31,7 +32,7 @@ spec fn is_retired(
   revised: [Row],
 ) -> Bool {
   every row in revised {
-    renames.row_key_spec(known, settings, row.feeder) != grid.resemblance_key(feeder)
+    renames.row_key_spec(known, settings, row.feeder) != resemblance_key(feeder)
   }
 }
 
@@ -42,7 +43,7 @@ spec fn is_real(change: Change, known: Grid, settings: Map<Text, Setting>, revis
     and change.from != change.to
     and match change.to {
       :listed(place) => any row in revised { row.feeder == change.feeder and row.place == place }
-      :absent => settings.get(grid.resemblance_key(change.feeder))?.feeder == change.feeder
+      :absent => settings.get(resemblance_key(change.feeder))?.feeder == change.feeder
         and is_retired(known, settings, change.feeder, revised)
     }
 }
@@ -87,7 +88,7 @@ pub fn between(known: Grid, in_service: InService, revised: [Row]) -> List<Chang
     }
 
     if was.place != row.place {
-      old_name: Text? = if key == grid.resemblance_key(row.feeder) { none } else { was.feeder }
+      old_name: Text? = if key == resemblance_key(row.feeder) { none } else { was.feeder }
       found.push(Change {
         feeder: row.feeder,
         old_name,
@@ -140,9 +141,9 @@ pub proof fn changes_give_the_revised_table(
 
   rules.accepted_tables_do_no_harm(known, revised)
   prove every _, was in reread.settings {
-    in_service.settings.get(grid.resemblance_key(was.feeder)) == was
+    in_service.settings.get(resemblance_key(was.feeder)) == was
       and renames.row_key_spec(known, in_service.settings, was.feeder)
-        == grid.resemblance_key(was.feeder)
+        == resemblance_key(was.feeder)
   }
 
   prove every row in revised {

@@ -1,6 +1,8 @@
 // What the claims mean by a fault that's real, and by a row that's at fault. None of this is run.
 part of rules
 
+import ./naming { resemblance_key }
+
 // The fault is true of the table, and names the row that it's about.
 pub spec fn is_real(grid: Grid, rows: [Row], fault: Fault) -> Bool {
   at = fault.row else return is_left_out(grid, rows, fault.problem)

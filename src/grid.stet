@@ -1,8 +1,7 @@
 // What the tool knows about the power system: its feeders, and each stage's target band. A table is
 // judged against these, and can't change them.
-import unicode
+import ./naming { resemblance_key }
 import ./sheet { BadInput, Sheet }
-import ./spacing
 
 // The limit is more than the whole world's load. It's only here to keep the arithmetic in range.
 pub const max_megawatts = 10_000_000
@@ -13,10 +12,6 @@ pub type Load = Megawatts where 0 <= it <= 10_000_000
 pub type Share = Percent where 0 <= it <= 100
 
 const whole: Percent = 100
-
-// This stands where bytes that weren't UTF-8 have been replaced, as they are in what an editor
-// saves.
-pub const lost_character = "\u{fffd}"
 
 pub data Feeder { load: Load, is_essential: Bool, former_name: Text? = none }
 
@@ -79,28 +74,11 @@ spec fn gives_former_name(file: Sheet, index: Size, name: Text?) -> Bool {
     and name != ""
 }
 
-// Two names resemble each other if they have the same key. It ignores case, invisible characters,
-// the kind and number of spaces between words, and any at the ends.
-pub fn resemblance_key(name: Str) -> Text {
-  var visible = ""
-  for char in name.chars {
-    if not unicode.is_default_ignorable(char) { visible.push_char(char) }
-  }
-
-  unicode.name_key(unicode.words(visible).join(" "))
-}
-
 pub fn Feeder.former_key(self) -> Text? { resemblance_key(try @former_name) }
-
-// A table's line can start with this, and is then read as a row with just this name.
-pub spec fn is_name(name: [u8]) -> Bool {
-  opaque
-  spacing.is_phrase(name) and spacing.is_intact(name) and name[0] != '#'
-}
 
 pub spec fn has_usable_names(feeders: Map<Text, Feeder>) -> Bool {
   every one, _ in feeders {
-    is_name(one.bytes) and every other, _ in feeders {
+    naming.is_name(one.bytes) and every other, _ in feeders {
       if one != other { resemblance_key(one) != resemblance_key(other) }
     }
   }
@@ -128,14 +106,14 @@ pub fn read_feeders(text: Str) -> Map<Text, Feeder> {
 
   // Each name can be written in a table.
   claim if succeeds {
-    every name, _ in result { is_name(name.bytes) }
+    every name, _ in result { naming.is_name(name.bytes) }
   }
 
   file = sheet.read(text)
   var feeders = Map<Text, Feeder>(), index_by_key = Map<Text, Size>()
   for index in 0..file.records.size {
     invariant feeders.size == index
-    invariant every name, _ in feeders { is_name(name.bytes) }
+    invariant every name, _ in feeders { naming.is_name(name.bytes) }
     invariant every at, entry in feeders.entry_list() {
       gives_feeder(file, at, entry.key, entry.value)
     }
@@ -171,7 +149,7 @@ pub fn read_feeders(text: Str) -> Map<Text, Feeder> {
 fn read_name(file: Sheet, index: Size) -> Text {
   require index < file.records.size
   claim if succeeds {
-    is_name(result.bytes)
+    naming.is_name(result.bytes)
       and file.cell(index, "feeder") returns spelled
       and result == spelled.words().list().join(" ")
   }
@@ -179,8 +157,8 @@ fn read_name(file: Sheet, index: Size) -> Text {
   // A table's columns are separated by spaces, so it can't tell one space in a name from two.
   name = file.cell(index, "feeder").words().list().join(" ")
   if name.is_empty() { fail file.refusal(index, "the feeder has no name") }
-  if fault_in(name) is some(fault) { fail file.refusal(index, fault) }
-  proof spacing.joined_words_are_a_phrase(file.cell(index, "feeder").bytes.word_list())
+  if naming.objection_to(name) is some(fault) { fail file.refusal(index, fault) }
+  proof naming.joined_words_are_a_phrase(file.cell(index, "feeder").bytes.word_list())
   name
 }
 
@@ -190,22 +168,8 @@ fn read_former_name(file: Sheet, index: Size) -> Text? {
 
   if not file.headings.has("former_name") { return none }
   name = file.cell(index, "former_name").words().list().join(" ")
-  if fault_in(name) is some(fault) { fail file.refusal(index, "former_name: {fault}") }
+  if naming.objection_to(name) is some(fault) { fail file.refusal(index, "former_name: {fault}") }
   if name.is_empty() { none } else { name }
-}
-
-// Says why a table couldn't have this name, if it couldn't.
-fn fault_in(name: Str) -> Text? {
-  if name.starts_with("#") { return "a name can't start with #, as comments do" }
-  if name.char_list().any(char => char.is_unsafe_to_print()) {
-    return "the name has a control character"
-  }
-
-  if name.contains(lost_character) {
-    return "the name has U+FFFD, which stands for a character that was lost"
-  }
-
-  none
 }
 
 // The record is the one for stage `index + 1`, and has this band.

@@ -1,11 +1,12 @@
 // Finds each known feeder's row in the table in service, under its own name or its former one.
 import ./grid { Feeder, Grid }
+import ./naming { resemblance_key }
 import ./service { Setting }
 import ./sheet { BadInput }
 
 // A row with this key has the feeder's name today, or its former one.
 pub spec fn could_own(name: Text, feeder: Feeder, key: Text) -> Bool {
-  grid.resemblance_key(name) == key or feeder.former_key() == key
+  resemblance_key(name) == key or feeder.former_key() == key
 }
 
 // When a revision may go on: no row could be either of two feeders, and no feeder could be either
@@ -28,7 +29,7 @@ pub spec fn leaves_no_doubt(known: Grid, settings: Map<Text, Setting>) -> Bool {
 // What `row_key` has to return: the key of the row under the feeder's own name, or of the one under
 // its former name. `check` refuses a revision in which it has both.
 pub spec fn row_key_spec(known: Grid, settings: Map<Text, Setting>, name: Text) -> Text {
-  own = grid.resemblance_key(name)
+  own = resemblance_key(name)
   feeder = known.feeders.get(name) else return own
   former = feeder.former_key() else return own
   if settings.has(former) and not settings.has(own) { former } else { own }
@@ -56,14 +57,14 @@ pub proof fn each_row_has_one_owner(known: Grid, settings: Map<Text, Setting>) {
 fn former_row(known: Grid, settings: Map<Text, Setting>, name: Text) -> Text? {
   feeder = try known.feeders.get(name)
   key = try feeder.former_key()
-  if settings.has(key) and key != grid.resemblance_key(name) { key } else { none }
+  if settings.has(key) and key != resemblance_key(name) { key } else { none }
 }
 
 // Returns the key of the feeder's row. If it's new, that's its own name's key, which no row has.
 pub fn row_key(known: Grid, settings: Map<Text, Setting>, name: Text) -> Text {
   claim result == row_key_spec(known, settings, name)
 
-  own = grid.resemblance_key(name)
+  own = resemblance_key(name)
   if settings.has(own) { own } else { former_row(known, settings, name) else own }
 }
 
@@ -77,20 +78,18 @@ pub fn check(known: Grid, settings: Map<Text, Setting>) {
 
   var owners = Map<Text, Text>()
   for name, _ in known.feeders {
-    invariant every key, seen in owners {
-      key == grid.resemblance_key(seen) and known.feeders.has(seen)
-    }
+    invariant every key, seen in owners { key == resemblance_key(seen) and known.feeders.has(seen) }
 
-    owners[grid.resemblance_key(name)] = name
+    owners[resemblance_key(name)] = name
   }
 
   for name, _ in known.feeders {
-    invariant every other, _ in known.feeders { owners.get(grid.resemblance_key(other)) == other }
+    invariant every other, _ in known.feeders { owners.get(resemblance_key(other)) == other }
 
     invariant every key, owner in owners {
       known.feeders.get(owner) is some(feeder)
         and could_own(owner, feeder, key)
-        and (key == grid.resemblance_key(owner) or not _rest.has(owner))
+        and (key == resemblance_key(owner) or not _rest.has(owner))
     }
 
     invariant every seen, feeder in known.feeders {
@@ -103,7 +102,7 @@ pub fn check(known: Grid, settings: Map<Text, Setting>) {
 
     key = former_row(known, settings, name) else continue
     was = settings[key].feeder
-    match (settings.get(grid.resemblance_key(name)), owners.get(key)) {
+    match (settings.get(resemblance_key(name)), owners.get(key)) {
       (none, none) => owners[key] = name
       (_, some(other)) =>
         fail unclear("the row for {was} could be feeder {other} or feeder {name}", name)

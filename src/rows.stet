@@ -3,7 +3,9 @@
 //     Mill Road  B1  1  20.000
 //     Hospital   -   -  70.000
 import unicode
+import ./encoding
 import ./grid { Load, Megawatts }
+import ./naming
 import ./spacing
 
 pub type Stage = Int where it >= 1
@@ -45,7 +47,7 @@ pub fn read_line(line: Str) -> Line {
       == (is_intact and not is_remark(line) and spells(line.words().list(), row))
   }
 
-  if line.contains(grid.lost_character) { return :unreadable(:lost_character) }
+  if line.contains(encoding.lost_character) { return :unreadable(:lost_character) }
   if line.is_blank() or line.trim_start().starts_with("#") { return :remark }
   :row(read_row(line) catch reason { return :unreadable(reason) })
 }
@@ -101,11 +103,11 @@ pub fn write_lines(rows: [Row]) -> List<Text> {
 
 // Such a row can be written as a line that reads back.
 pub spec fn is_writable(row: Row) -> Bool {
-  grid.is_name(row.feeder.bytes)
+  naming.is_name(row.feeder.bytes)
     and if row.place is some(place) {
       place.block != "-"
         and spacing.is_word(place.block.bytes)
-        and spacing.is_intact(place.block.bytes)
+        and encoding.is_intact(place.block.bytes)
     }
 }
 
@@ -123,7 +125,7 @@ pub fn write_like(model: Str, row: Row) -> Text {
   indent = model[..model.bytes.skip(0, padding)]
   var line = "{indent}{cells[0]}"
   proof spacing.leading_gap_is_skipped(indent.bytes, cells[0].bytes)
-  proof spacing.gap_keeps_intact([], indent.bytes, cells[0].bytes)
+  proof encoding.gap_keeps_intact([], indent.bytes, cells[0].bytes)
   add_cell(edit line, cells[1], to_block, :left)
   add_cell(edit line, cells[2], to_stage, :right)
   add_cell(edit line, cells[3], model, :right)
@@ -141,9 +143,9 @@ fn before_last_word(text: Str) -> Str {
 }
 
 fn add_cell(edit line: Text, cell: Str, model: Str, side: unicode.Align) {
-  proved require spacing.is_word(cell.bytes) and spacing.is_intact(cell.bytes)
-  proved require spacing.is_intact(line.bytes) and not line.has('\n') and not line.has('\r')
-  claim spacing.is_intact(line.bytes) and not line.has('\n') and not line.has('\r')
+  proved require spacing.is_word(cell.bytes) and encoding.is_intact(cell.bytes)
+  proved require encoding.is_intact(line.bytes) and not line.has('\n') and not line.has('\r')
+  claim encoding.is_intact(line.bytes) and not line.has('\n') and not line.has('\r')
   claim line.bytes.word_list() == (old line).bytes.word_list() + [cell.bytes]
   claim line.starts_with(old line) and line.ends_with(cell)
 

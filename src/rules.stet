@@ -2,7 +2,8 @@
 // that finds where it's broken, which is proved to find nothing exactly when the rule holds.
 part faults
 
-import ./grid { Band, Grid, Load, Megawatts, resemblance_key }
+import ./grid { Band, Grid, Load, Megawatts }
+import ./naming { resemblance_key }
 import ./rows { Row, Stage }
 
 pub type Problem =

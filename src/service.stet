@@ -1,6 +1,6 @@
 // The table in service: the one that's set in the relays, and that a review revises.
 import ./draft { Draft }
-import ./grid
+import ./naming { resemblance_key }
 import ./rows { Place }
 import ./sheet { BadInput }
 
@@ -12,7 +12,7 @@ pub type InService {
   pub readonly settings: Map<Text, Setting>,  // The key is the feeder's resemblance key.
 }
   claim has_settings_of(@table.lines, @settings)
-  claim every key, setting in @settings { key == grid.resemblance_key(setting.feeder) }
+  claim every key, setting in @settings { key == resemblance_key(setting.feeder) }
 
 // The line gives this setting.
 spec fn gives(line: Str, setting: Setting) -> Bool {
@@ -25,7 +25,7 @@ spec fn has_settings_of(lines: [Text], settings: Map<Text, Setting>) -> Bool {
     and (every line in lines {
       match rows.read_line(line) {
         :row(row) =>
-          settings.get(grid.resemblance_key(row.feeder)) is some(setting) and gives(line, setting)
+          settings.get(resemblance_key(row.feeder)) is some(setting) and gives(line, setting)
         :remark => true
         :unreadable(_) => false
       }
@@ -52,7 +52,7 @@ pub fn read(text: Str) -> InService {
       :unreadable(reason) => fail refusal(text, index, reason.message())
     }
 
-    key = grid.resemblance_key(row.feeder)
+    key = resemblance_key(row.feeder)
     if settings.get(key) is some(earlier) {
       fail refusal(
         text,
