@@ -1,7 +1,8 @@
 // What the tool knows about the power system: its feeders, and each stage's target band. A table is
 // judged against these, and can't change them.
+import ./bad_input { BadInput }
 import ./naming { resemblance_key }
-import ./sheet { BadInput, Sheet }
+import ./sheet { Sheet }
 
 // The limit is more than the whole world's load. It's only here to keep the arithmetic in range.
 pub const max_megawatts = 10_000_000

@@ -8,6 +8,7 @@ import system
 import tasks
 import user
 import ./backup { Backup }
+import ./bad_input { BadInput }
 import ./carry
 import ./draft { Draft }
 import ./editing { Stop }
@@ -19,7 +20,6 @@ import ./renames
 import ./review
 import ./rows
 import ./service { InService }
-import ./sheet
 import ./watch { Watch }
 
 // Reviews a table of load-shedding blocks.
@@ -150,11 +150,11 @@ fn read_grid(options: Options) -> Grid {
     }
   }
 
-  bands = grid.read_bands(read_input(options.bands)) catch sheet.BadInput(e) {
+  bands = grid.read_bands(read_input(options.bands)) catch BadInput(e) {
     fail Refusal { message: "{options.bands.text()}: {e.message}" }
   }
 
-  Grid.new(grid.read_feeders(read_input(options.feeders)), bands) catch sheet.BadInput(e) {
+  Grid.new(grid.read_feeders(read_input(options.feeders)), bands) catch BadInput(e) {
     fail Refusal { message: "{options.feeders.text()}: {e.message}" }
   }
 }
@@ -171,7 +171,7 @@ fn read_in_service(options: Options, known: Grid) -> InService? {
     in_service = service.read(read_input(file))
     renames.check(known, in_service.settings)
     in_service
-  } catch sheet.BadInput(e) {
+  } catch BadInput(e) {
     fail Refusal { message: "{file.text()}: {e.message}" }
   }
 }

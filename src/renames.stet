@@ -1,8 +1,8 @@
 // Finds each known feeder's row in the table in service, under its own name or its former one.
+import ./bad_input { BadInput }
 import ./grid { Feeder, Grid }
 import ./naming { resemblance_key }
 import ./service { Setting }
-import ./sheet { BadInput }
 
 // A row with this key has the feeder's name today, or its former one.
 pub spec fn could_own(name: Text, feeder: Feeder, key: Text) -> Bool {

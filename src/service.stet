@@ -1,8 +1,8 @@
 // The table in service: the one that's set in the relays, and that a review revises.
+import ./bad_input { BadInput }
 import ./draft { Draft }
 import ./naming { resemblance_key }
 import ./rows { Place }
-import ./sheet { BadInput }
 
 // What a feeder's relay is set to. Its load is left out, since no relay is set to that.
 pub data Setting { feeder: Text, place: Place? }
@@ -74,5 +74,5 @@ pub fn read(text: Str) -> InService {
 }
 
 fn refusal(text: Str, index: Size, reason: Str) -> BadInput {
-  BadInput { message: "line {draft.line_number(text, index)}: {reason}" }
+  BadInput.on_line(draft.line_number(text, index), reason)
 }

@@ -1,8 +1,6 @@
 // A CSV file whose cells are found by the headings of their columns.
 import csv
-
-// An input that can't be used.
-pub data BadInput { message: Text }
+import ./bad_input { BadInput }
 
 pub type Sheet {
   text: Str,
@@ -36,7 +34,7 @@ pub fn read(text: Str) -> Sheet {
   var records = csv.rows(text, ',') catch e { fail BadInput { message: "{e}" } }
   if records.find_where(record => could_hide_a_row(record)) is some(row) {
     reason = "quotes enclose a line break and a comma, as when ditto marks hide a row"
-    fail BadInput { message: "line {line_of(text, row)}: {reason}" }
+    fail BadInput.on_line(line_of(text, row), reason)
   }
 
   header = if records.is_empty() { [] } else { records.remove(0) }
@@ -75,7 +73,7 @@ pub fn Sheet.cell(self, index: Size, heading: Str) -> Str {
 
 // Says what's wrong with a record, and on which line of the file it starts.
 pub fn Sheet.refusal(self, index: Size, reason: Str) -> BadInput {
-  BadInput { message: "line {@line(index)}: {reason}" }
+  BadInput.on_line(@line(index), reason)
 }
 
 // The line of the file on which a record starts.
