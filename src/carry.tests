@@ -1,3 +1,4 @@
+import ./feeder_file
 import ./samples { good_table, grid_with_names, sample_grid }
 
 fn carried(text: Str) -> Text { forward(sample_grid(), service.read(text)).lines.join("\n") }
@@ -25,7 +26,7 @@ test "new feeders go at the end, in the feeder file's order, even if every old o
 }
 
 test "a first line keeps an invisible character that a file would start with" {
-  feeders = grid.read_feeders("feeder,load_mw,essential\n\u{feff}Quay,1,no")
+  feeders = feeder_file.read("feeder,load_mw,essential\n\u{feff}Quay,1,no")
   lines = forward(Grid.new(feeders, []), service.read("Quay - - 1")).lines
   expect lines == ["\u{feff}Quay - - 1.000"]
 }
@@ -61,7 +62,7 @@ test "any name, block and spacing is carried forward, with the comment above it"
   comment: Text,
 ) {
   file = "feeder,load_mw,essential\n\"x{name.replace("\"", "\"\"")}\",{loads.1},no"
-  known = Grid.new(grid.read_feeders(file), []) catch _ { return }
+  known = Grid.new(feeder_file.read(file), []) catch _ { return }
   feeder = known.feeders.keys()[0]
   place = rows.Place { block: "B{block.words().list().join("")}", stage }
   cells = Row { feeder: feeder.upper_ascii(), place, load: loads.0 }.cells()

@@ -9,9 +9,11 @@ import tasks
 import user
 import ./backup { Backup }
 import ./bad_input { BadInput }
+import ./band_file
 import ./carry
 import ./draft { Draft }
 import ./editing { Stop }
+import ./feeder_file
 import ./grid { Grid }
 import ./output { Output }
 import ./proposal
@@ -80,13 +82,13 @@ spec fn is_not_plain(file: cli.File) -> Bool {
 
 spec fn has_read_feeders(file: cli.File, known: Grid) -> Bool {
   any io.read_text(path, _) returned text {
-    path == file.path() and grid.read_feeders(text) returns feeders and feeders == known.feeders
+    path == file.path() and feeder_file.read(text) returns feeders and feeders == known.feeders
   }
 }
 
 spec fn has_read_bands(file: cli.File, known: Grid) -> Bool {
   any io.read_text(path, _) returned text {
-    path == file.path() and grid.read_bands(text) returns bands and bands == known.bands
+    path == file.path() and band_file.read(text) returns bands and bands == known.bands
   }
 }
 
@@ -139,22 +141,22 @@ fn read_grid(options: Options) -> Grid {
   claim if succeeds {
     any io.read_text(path, _) returned text {
       path == options.feeders.path()
-        and grid.read_feeders(text) returns feeders
+        and feeder_file.read(text) returns feeders
         and identical(result.feeders, feeders)
     }
   }
 
   claim if succeeds {
     any io.read_text(path, _) returned text {
-      path == options.bands.path() and grid.read_bands(text) returns bands and result.bands == bands
+      path == options.bands.path() and band_file.read(text) returns bands and result.bands == bands
     }
   }
 
-  bands = grid.read_bands(read_input(options.bands)) catch BadInput(e) {
+  bands = band_file.read(read_input(options.bands)) catch BadInput(e) {
     fail Refusal { message: "{options.bands.text()}: {e.message}" }
   }
 
-  Grid.new(grid.read_feeders(read_input(options.feeders)), bands) catch BadInput(e) {
+  Grid.new(feeder_file.read(read_input(options.feeders)), bands) catch BadInput(e) {
     fail Refusal { message: "{options.feeders.text()}: {e.message}" }
   }
 }

@@ -1,3 +1,5 @@
+import ./band_file
+import ./feeder_file
 import ./samples { good_table, sample_grid }
 
 fn opened(text: Str) -> Text {
@@ -75,8 +77,8 @@ test "a line that can't be read fails a table that's otherwise good" {
 }
 
 test "a share is rounded to the nearest hundredth of a percent" {
-  feeders = grid.read_feeders("feeder,load_mw,essential\nA,1,no\nB,2,no")
-  known = Grid.new(feeders, grid.read_bands("stage,min_percent,max_percent\n1,0,50\n2,0,66.67"))
+  feeders = feeder_file.read("feeder,load_mw,essential\nA,1,no\nB,2,no")
+  known = Grid.new(feeders, band_file.read("stage,min_percent,max_percent\n1,0,50\n2,0,66.67"))
   expect summary(known, draft.read("A X 1 1\nB Y 2 2")) == """
     System load is 3.000 MW.
     stage  feeders  shed MW    share       target    target MW

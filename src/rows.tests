@@ -1,3 +1,5 @@
+import ./feeder_file
+
 test "reads a feeder with a place, and one without" {
   expect read_line("  Mill  Road #2\tB1  3  4.5 ")
     == :row(Row { feeder: "Mill Road #2", place: Place { block: "B1", stage: 3 }, load: 4.5 })
@@ -34,7 +36,7 @@ test "writes rows in columns" {
 // Whatever name the feeder file allows has to survive, or no table could ever pass.
 fn expect_reads_back(name: Str, stage: Stage?, load: Load) {
   cell = name.replace("\"", "\"\"")
-  feeders = grid.read_feeders("feeder,load_mw,essential\n\"{cell}\",1,no") catch _ { return }
+  feeders = feeder_file.read("feeder,load_mw,essential\n\"{cell}\",1,no") catch _ { return }
   place = stage.map(number => Place { block: "B", stage: number })
   row = Row { feeder: feeders.keys()[0], place, load }
   expect write_lines([row]).map(line => read_line(line)) == [:remark, :row(row)]

@@ -1,3 +1,4 @@
+import ./feeder_file
 import ./samples { good_table, rows_of, sample_grid }
 
 // Returns the faults of the good table with one piece of it replaced.
@@ -101,7 +102,7 @@ test "the last stage can be left out only if its band starts at 0" {
 }
 
 test "a share isn't rounded into its band" {
-  feeders = grid.read_feeders("feeder,load_mw,essential\nA,1,no\nB,2,no")
+  feeders = feeder_file.read("feeder,load_mw,essential\nA,1,no\nB,2,no")
   third = rows_of("A X 1 1\nB - - 2")
   expect find_faults(Grid.new(feeders, [Band { low: 33.33, high: 33.34 }]), third).is_empty()
   expect find_faults(Grid.new(feeders, [Band { low: 0, high: 33.33 }]), third)

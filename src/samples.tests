@@ -1,4 +1,6 @@
 // A small system that several modules' tests share. Its load is 100 MW, so 1 MW is 1%.
+import ./band_file
+import ./feeder_file
 import ./grid { Grid }
 import ./rows { Row }
 
@@ -22,13 +24,13 @@ pub const good_table = """
   """
 
 pub fn sample_grid(bands: Str = bands_file) -> Grid {
-  Grid.new(grid.read_feeders(feeders_file), grid.read_bands(bands))
+  Grid.new(feeder_file.read(feeders_file), band_file.read(bands))
 }
 
 // Each line is a feeder's name, a comma and its former name. Each load is 1 MW.
 pub fn grid_with_names(names: Str) -> Grid {
   records = names.lines().map(line => "{line},1,no\n").join("")
-  Grid.new(grid.read_feeders("feeder,former_name,load_mw,essential\n{records}"), [])
+  Grid.new(feeder_file.read("feeder,former_name,load_mw,essential\n{records}"), [])
 }
 
 pub fn rows_of(text: Str) -> List<Row> {

@@ -1,3 +1,4 @@
+import ./feeder_file
 import ./grid { Feeder }
 import ./rows { Place }
 import ./samples { rows_of }
@@ -24,7 +25,7 @@ test "laying out the summary changes no figure" (feeders: List<(u32, FewStages?)
 }
 
 test "a share that's halfway between two hundredths rounds up" {
-  feeders = grid.read_feeders("feeder,load_mw,essential\nA,0.001,no\nB,19.999,no")
+  feeders = feeder_file.read("feeder,load_mw,essential\nA,0.001,no\nB,19.999,no")
   known = Grid.new(feeders, [Band { low: 0, high: 1 }])
   expect cells(known, rows_of("A X 1 0.001"))[1][3] == "0.01%"
 }

@@ -1,6 +1,8 @@
 // Finds the files that have changed between the start of a review and its yes.
 import cli
 import io
+import ./band_file
+import ./feeder_file
 import ./grid { Grid }
 import ./output { Output }
 import ./service { InService }
@@ -47,11 +49,11 @@ fn is_same(one: cli.File, other: cli.File) -> Bool {
 
 // The order of the feeders doesn't count.
 fn gives_feeders(file: cli.File, known: Grid) -> Bool {
-  (grid.read_feeders(read_again(file)) == known.feeders) catch _ { false }
+  (feeder_file.read(read_again(file)) == known.feeders) catch _ { false }
 }
 
 fn gives_bands(file: cli.File, known: Grid) -> Bool {
-  (grid.read_bands(read_again(file)) == known.bands) catch _ { false }
+  (band_file.read(read_again(file)) == known.bands) catch _ { false }
 }
 
 // Its loads, its comments and its order don't count.
