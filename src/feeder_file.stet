@@ -60,7 +60,7 @@ pub fn read(text: Str) -> Map<Text, Feeder> {
       index_by_key.get(resemblance_key(entry.key)) == at
     }
 
-    name = read_name(file, index)
+    name = read_name(file, index, "feeder") else fail file.refusal(index, "the feeder has no name")
     if feeders.has(name) { fail file.refusal(index, "{name} is listed twice") }
     key = resemblance_key(name)
     if index_by_key.get(key) is some(earlier) {
@@ -78,34 +78,35 @@ pub fn read(text: Str) -> Map<Text, Feeder> {
       else => fail file.refusal(index, "essential must be yes or no")
     }
 
-    feeders[name] = Feeder { load, is_essential, former_name: read_former_name(file, index) }
+    former_name = if file.headings.has("former_name") {
+      read_name(file, index, "former_name")
+    } else {
+      none
+    }
+
+    feeders[name] = Feeder { load, is_essential, former_name }
   }
 
   feeders
 }
 
-fn read_name(file: Sheet, index: Size) -> Text {
+// Reads today's name or a former one. An empty cell gives none.
+fn read_name(file: Sheet, index: Size, heading: Str) -> Text? {
   require index < file.records.size
+  claim if succeeds and result is some(name) { naming.is_name(name.bytes) }
   claim if succeeds {
-    naming.is_name(result.bytes)
-      and file.cell(index, "feeder") returns spelled
-      and result == spelled.words().list().join(" ")
+    file.cell(index, heading) returns spelled
+      and (result else "") == spelled.words().list().join(" ")
+      and result != ""
   }
 
   // A table's columns are separated by spaces, so it can't tell one space in a name from two.
-  name = file.cell(index, "feeder").words().list().join(" ")
-  if name.is_empty() { fail file.refusal(index, "the feeder has no name") }
-  if naming.objection_to(name) is some(fault) { fail file.refusal(index, fault) }
-  proof naming.joined_words_are_a_phrase(file.cell(index, "feeder").bytes.word_list())
+  name = file.cell(index, heading).words().list().join(" ")
+  if name.is_empty() { return none }
+  if naming.objection_to(name) is some(reason) {
+    fail file.refusal(index, if heading == "feeder" { reason } else { "{heading}: {reason}" })
+  }
+
+  proof naming.joined_words_are_a_phrase(file.cell(index, heading).bytes.word_list())
   name
-}
-
-fn read_former_name(file: Sheet, index: Size) -> Text? {
-  require index < file.records.size
-  claim if succeeds { gives_former_name(file, index, result) }
-
-  if not file.headings.has("former_name") { return none }
-  name = file.cell(index, "former_name").words().list().join(" ")
-  if naming.objection_to(name) is some(fault) { fail file.refusal(index, "former_name: {fault}") }
-  if name.is_empty() { none } else { name }
 }
