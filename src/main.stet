@@ -51,7 +51,11 @@ claim before Output.write(out, text, replaces) {
     and last approve(known, in_service, table, options.out, replaces) returned true
     and out.file == options.out
     and draft.read(text).lines == table.lines
-    and review.has_summary(text, review.last_summary(known, in_service, table), table.lines.size)
+    and review.has_summary(
+      text,
+      review.summary_to_approve(known, in_service, table),
+      table.lines.size,
+    )
     and review.passes(known, table.lines)
 }
 
@@ -216,7 +220,7 @@ fn approve(
 
   // The question comes after all of this table's summary, and names the file. Enter means no.
   claim before questions.ask(question, default) {
-    io.printed() == review.last_summary(known, in_service, table).bytes
+    io.printed() == review.summary_to_approve(known, in_service, table).bytes
       and question.contains(out.text())
       and question.starts_with("Replace") == replaces
       and not default
@@ -227,19 +231,19 @@ fn approve(
     last Terminal.is_terminal(:output) returned true
       or last Terminal.is_terminal(:error) returned false
       or last io.print_error(text) returned _
-        and text == review.last_summary(known, in_service, table).trim_end()
+        and text == review.summary_to_approve(known, in_service, table).trim_end()
   }
 
-  summary = review.last_summary(known, in_service, table)
+  summary = review.summary_to_approve(known, in_service, table)
   io.write_stdout(summary)
   if not Terminal.is_terminal(:output) and Terminal.is_terminal(:error) {
     io.print_error(summary.trim_end())
   }
 
-  questions.ask(last_question(out.text(), replaces), false)
+  questions.ask(approval_question(out.text(), replaces), false)
 }
 
-fn last_question(file: Str, replaces: Bool) -> Text {
+fn approval_question(file: Str, replaces: Bool) -> Text {
   claim result.contains(file) and result.starts_with("Replace") == replaces
 
   if replaces {

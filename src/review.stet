@@ -7,7 +7,8 @@ import ./rules
 import ./service { InService }
 import ./shares
 
-// `line` is the index of the faulty line, or none if the fault is in what the table leaves out.
+// What the engineer is told, about a `rules.Fault` or a line that can't be read. `line` is the
+// index of the faulty line, or none if the fault is in what the table leaves out.
 pub data Finding { line: Size?, message: Text }
 
 pub spec fn passes(known: Grid, lines: [Text]) -> Bool {
@@ -147,10 +148,10 @@ pub spec fn has_summary(text: Str, shown: Str, table_size: Int) -> Bool {
 // Returns the file to write: the engineer's lines, below the summary that they confirmed.
 pub fn for_reviewers(known: Grid, in_service: InService?, table: Draft) -> Text {
   claim draft.read(result).lines == table.lines
-  claim has_summary(result, last_summary(known, in_service, table), table.lines.size)
+  claim has_summary(result, summary_to_approve(known, in_service, table), table.lines.size)
 
   var top: List<Text> = [""]
-  top.append(last_summary(known, in_service, table).lines().map(line => Text(line)))
+  top.append(summary_to_approve(known, in_service, table).lines().map(line => Text(line)))
   top.push("")
   table.annotated(Annotations { title: "Block table for review", top })
 }
@@ -158,8 +159,9 @@ pub fn for_reviewers(known: Grid, in_service: InService?, table: Draft) -> Text 
 // Returns each stage's share of system load, beside its target.
 pub fn summary(known: Grid, table: Draft) -> Text { shares.summary(known, rows_in(table.lines)) }
 
-// Returns what the last question is about: the summary, and in a revision the list of changes.
-pub fn last_summary(known: Grid, in_service: InService?, table: Draft) -> Text {
+// Returns what the engineer is asked to approve: the summary, and in a revision the list of
+// changes.
+pub fn summary_to_approve(known: Grid, in_service: InService?, table: Draft) -> Text {
   spec listed = rows_in(table.lines)
   claim result == match in_service {
     none => shares.summary(known, listed)

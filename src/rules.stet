@@ -1,11 +1,13 @@
 // The rules that a table has to pass. Each has a spec function, which states it, and a function
 // that finds where it's broken, which is proved to find nothing exactly when the rule holds.
-part faults
+part fault_specs
 
 import ./grid { Band, Grid, Load, Megawatts }
 import ./naming { resemblance_key }
 import ./rows { Row, Stage }
 
+// What's wrong, without saying where. A `Fault` adds the row, and a `review.Finding` turns that
+// into a line of the text and a message.
 pub type Problem =
   | missing(feeder: Text, load: Load)
   | repeated(feeder: Text, times: Int)
@@ -19,7 +21,8 @@ pub type Problem =
   | under_band(stage: Stage, shed: Megawatts, least: Megawatts)
   | over_band(stage: Stage, shed: Megawatts, most: Megawatts)
 
-// `row` is the index of the row at fault, or none if the fault is in what the table leaves out.
+// A problem, and where it is. `row` counts only the table's rows, and not its other lines. It's
+// none if the fault is in what the table leaves out.
 pub data Fault { row: Size?, problem: Problem }
 
 pub spec fn is_acceptable(grid: Grid, rows: [Row]) -> Bool {
@@ -47,8 +50,8 @@ pub fn find_faults(grid: Grid, rows: [Row]) -> List<Fault> {
     + load_faults(grid, rows)
     + essential_faults(grid, rows)
     + numbering_faults(rows)
-    + spelling_faults(rows)
-    + block_faults(rows)
+    + respelled_block_faults(rows)
+    + split_block_faults(rows)
     + extra_stage_faults(grid, rows)
     + band_faults(grid, rows)
 
@@ -273,7 +276,8 @@ pub spec fn has_one_spelling_per_block(rows: [Row]) -> Bool {
   }
 }
 
-fn spelling_faults(rows: [Row]) -> List<Fault> {
+// The first spelling of a block stands, and each row with another is at fault.
+fn respelled_block_faults(rows: [Row]) -> List<Fault> {
   claim result.is_empty() == has_one_spelling_per_block(rows)
   claim every grid: Grid { are_real(grid, rows, result) }
   claim every at in 0..rows.size {
@@ -294,6 +298,7 @@ fn spelling_faults(rows: [Row]) -> List<Fault> {
       if respells_block(rows, i) { marks(faults, i) }
     }
 
+    // Comparing each row with the first that resembles it is as good as comparing every pair.
     invariant if faults.is_empty() {
       every i in 0..at {
         if rows[i].place is some(seen) {
@@ -324,7 +329,9 @@ pub spec fn has_one_stage_per_block(rows: [Row]) -> Bool {
   }
 }
 
-fn block_faults(rows: [Row]) -> List<Fault> {
+// The stage of a block's first row stands, and each row with another is at fault. Two spellings
+// count as two blocks here, since `respelled_block_faults` finds those.
+fn split_block_faults(rows: [Row]) -> List<Fault> {
   claim result.is_empty() == has_one_stage_per_block(rows)
   claim every grid: Grid { are_real(grid, rows, result) }
   claim every at in 0..rows.size {

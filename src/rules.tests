@@ -63,7 +63,7 @@ test "each row with another spelling of a block is at fault, in whatever stage" 
   (first, other) =
     each(("b1", "B1"), ("B1", "B\u{ad}1"), ("B1\u{a0}", "B1"), ("Sü", "SU\u{308}"), ("ß", "SS"))
   table = "A - - 1\nB {first} 1 1\nC {other} 1 1\nD {first} 1 1\nE {other} 2 1"
-  expect spelling_faults(rows_of(table)) == [
+  expect respelled_block_faults(rows_of(table)) == [
     Fault { row: 2, problem: :respelled_block(other, first) },
     Fault { row: 4, problem: :respelled_block(other, first) },
   ]
