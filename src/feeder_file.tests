@@ -164,12 +164,3 @@ test "an accent is the same whether or not it's typed apart from its letter" {
 test "refuses a feeder file that doesn't say which feeders are essential" {
   expect read("feeder,load_mw\nA,1\n") fails BadInput { .. }
 }
-
-test "ditto marks on both sides of a feeder can't hide it either" {
-  headings = "a,b,feeder,load_mw,essential,c,d,e"
-  expect read("{headings}\nx,x,Mill,10,no,\",\",\"\n\",\",Works,50,no,x,x,\"\n") fails BadInput {
-    ..,
-  }
-
-  expect read("{headings}\nx,x,\"Mill, Road\",10,no,x,\"a, b\",\"\n\"\n").size == 1
-}

@@ -48,11 +48,26 @@ pub fn read(text: Str) -> Sheet {
   Sheet { text, headings, records }
 }
 
-// Two ditto marks (") are valid CSV, and make one cell of all that's between them. If one ends a
-// line and the other starts the next, that's only the line break, and further marks hide the rest.
+// A ditto mark (") is a quote to CSV, so a pair of them makes one cell of all that's between them.
 fn could_hide_a_row(record: [Text]) -> Bool {
-  record.any(cell => cell.has(',') and (cell.has('\n') or cell.has('\r')))
-    or record.any(cell => cell is "\n" | "\r\n") and record.any(cell => cell.starts_with(","))
+  record.any(cell => has_line_break_and_comma(cell)) or has_row_after_quoted_line_break(record)
+}
+
+// This is how marks at the ends of two lines are read. The cell has the whole second line.
+fn has_line_break_and_comma(cell: Str) -> Bool {
+  cell.has(',') and (cell.has('\n') or cell.has('\r'))
+}
+
+// If one mark ends a line and another starts the next, their cell is only the line break. A further
+// pair can then enclose the rest of the second line, in a cell that starts with a comma:
+//
+//     x,x,Mill,10,no,",","
+//     ",",Works,50,no,x,x,"
+//
+// That's one record, Mill's, whose last cells are `,` and the line break and `,Works,50,no,x,x,`.
+// With a space at the end of Mill's line it isn't caught, which is a limit that the owner accepts.
+fn has_row_after_quoted_line_break(record: [Text]) -> Bool {
+  record.any(cell => cell is "\n" | "\r\n") and record.any(cell => cell.starts_with(","))
 }
 
 // Returns a record's cell, without the spaces and tabs around it.

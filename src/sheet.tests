@@ -21,7 +21,7 @@ test "a refusal counts blank lines, and those inside a cell" {
   expect read("\nname\n\"A\nB\"\n\nC\n").refusal(1, "no").message == "line 6: no"
 }
 
-test "wherever ditto marks are typed, no line of an accepted file is lost in a cell" {
+test "wherever ditto marks are typed in three columns, no line is lost in a cell" {
   var lines = List<Text>()
   for row in 0..4 {
     lines.push(["a", "b", "c"].map(column => each("{column}{row}", "\"")).join(","))
@@ -32,6 +32,28 @@ test "wherever ditto marks are typed, no line of an accepted file is lost in a c
   // A heading that's only a line break is read, and then every record has to span lines as it does.
   lines_each = 1 + file.headings.count(heading => heading.is_empty())
   expect (1 + file.records.size) * lines_each == 4
+}
+
+const dittos_around_works = """
+  a,b,feeder,load_mw,essential,c,d,e
+  x,x,Mill,10,no,",","
+  ",",Works,50,no,x,x,"
+
+  """
+
+test "ditto marks on both sides of a row are refused" {
+  expect error_in(dittos_around_works.replace("\n", each("\n", "\r\n")))
+    .starts_with("line 2: quotes enclose a line break")
+}
+
+test "they aren't if a space follows the mark that ends a line, which is a known limit" {
+  file = read(dittos_around_works.replace("\"\n\"", "\" \n\""))
+  expect file.records.size == 1 and file.cell(0, "e") == ",Works,50,no,x,x,"
+}
+
+test "a cell that's only a line break is read, if no other starts with a comma" {
+  expect read("feeder,c,d\n\"Mill, Road\",\"a, b\",\"\n\"\n").records
+    == [["Mill, Road", "a, b", "\n"]]
 }
 
 table Piece | text: Str {
